@@ -1,0 +1,17 @@
+expect parse_name(" aNN ") == "Ann"
+expect parse_name("abcdefghijklmnop") == "Abcdefghijklmnop"
+
+test "a name is 1 to 16 letters" {
+  expect parse_name(each("", " ", "ann b", "ann:", "é", "abcdefghijklmnopq")) is none
+}
+
+expect parse("  SAY  Hello,  Bob ") == :say("Hello,  Bob")
+expect parse("say ") fails :no_message
+expect parse("say a\rBob says: b") fails :unprintable
+expect parse([0xff]) fails :unprintable
+expect parse("dance") fails :unknown
+
+test "no line makes the parser panic" (line: List<u8>) {
+  _ = parse_name(line)
+  _ = parse(line) catch _ { return }
+}

@@ -1,0 +1,67 @@
+// The state that all connections share: it runs each command, and decides who is told what. A
+// change runs on a draft, so if it fails or panics, the game stays as it was.
+import shared_state { SharedState, Table, Tx, Visitor }
+import tasks
+import ./command { Command }
+import ./prose
+
+const max_outbox_size = 128 << 10  // A player who falls further behind than this is disconnected.
+const output_added = tasks.Notify.new()
+
+pub shared port Shared = SharedState<Game>
+
+// What a player has yet to be sent. If `is_last` is set, their connection ends after that.
+pub data Outbox { text: Text = "", is_last: Bool = false }
+
+pub type Game { outboxes: Table<Text, Outbox> = Table() }
+
+fn Game.visit_tables(edit self, edit visitor: Visitor) { @outboxes.visit(edit visitor) }
+
+pub fn new() -> SharedState<Game> { shared_state.new(Game {}, Game.visit_tables) }
+
+// Returns false if the name is taken.
+pub fn Game.join(edit self, edit tx: Tx, name: Str) -> Bool {
+  if @outboxes.has(name) { return false }
+  @tell_all(edit tx, @outboxes.keys(), "{name} arrives in the village.")
+  @outboxes.put(name, Outbox {})
+  @tell(edit tx, name, "Welcome, {name}. Type help to see what you can do.")
+  true
+}
+
+pub fn Game.leave(edit self, edit tx: Tx, name: Str) {
+  @outboxes.remove(name)
+  @tell_all(edit tx, @outboxes.keys(), "{name} leaves the village.")
+}
+
+pub fn Game.run(edit self, edit tx: Tx, name: Str, order: Command) {
+  match order {
+    :help => @tell(edit tx, name, prose.help)
+    :say(message) => @tell_all(edit tx, @outboxes.keys(), "{name} says: {message}")
+    :quit => {
+      @tell(edit tx, name, "Goodbye.")
+      @outboxes.at_to_edit(name).is_last = true
+    }
+  }
+}
+
+pub fn Game.tell(edit self, edit tx: Tx, name: Str, text: Str) {
+  edit outbox = @outboxes.at_to_edit(name)
+  if outbox.is_last { return }
+  outbox.is_last = outbox.text.size + text.size >= max_outbox_size
+  outbox.text.add(if outbox.is_last { "You fell too far behind." } else { text })
+  outbox.text.add("\n")
+  tx.wake_all(output_for(name))
+}
+
+fn Game.tell_all(edit self, edit tx: Tx, names: [Text], text: Str) {
+  for name in names { @tell(edit tx, name, text) }
+}
+
+// This is woken whenever the player is told something.
+pub fn output_for(name: Str) -> tasks.Notify { output_added.derive_from_text(name) }
+
+pub fn Game.has_output(self, name: Str) -> Bool { @outboxes.at(name).text != "" }
+
+pub fn Game.take_output(edit self, name: Str) -> Outbox {
+  replace(edit @outboxes.at_to_edit(name), Outbox {})
+}

@@ -1,0 +1,88 @@
+// These tests run the real main on a simulated network and clock, so a wait takes no time and a
+// race can be repeated.
+import tasks
+import server/scenarios { checkpoint, close, send_sigterm, wait, write_bytes }
+
+with scenarios
+
+fn with_server(scenario: fn()) {
+  scenarios.run(main, settings: ["--listen", "127.0.0.1:8090"], scenario)
+}
+
+// Sends a line on the player's connection, which stays open, and returns all that has arrived.
+fn send(player: Str, line: Str) -> Text {
+  write_bytes(player, "{line}\n", 200ms).bytes().utf8_lossy()
+}
+
+fn receive(player: Str) -> Text { write_bytes(player, "", 200ms).bytes().utf8_lossy() }
+
+// Joins the players in order, and drops what they've been told.
+fn join(players: [Str]) {
+  for player in players { expect send(player, player).contains("Welcome") }
+  for player in players { _ = receive(player) }
+}
+
+test "players meet, talk and leave" {
+  with_server(() => {
+    join(["ann"])
+    expect send("bob", "bob").starts_with("HEADS TOWN, TAILS TOWN\n")
+    expect receive("ann") == "Bob arrives in the village.\n"
+    expect send("ann", "say Hello") == "Ann says: Hello\n"
+    expect receive("bob") == "Ann says: Hello\n"
+
+    reply = write_bytes("bob", "quit\nsay ghost\n", 1s)
+    expect reply.bytes() == "Goodbye.\n" and reply.is_closed()
+    expect receive("ann") == "Bob leaves the village.\n"
+  })
+}
+
+test "a name has to be valid and free, and a dropped connection frees it" {
+  with_server(() => {
+    join(["ann"])
+    expect send("other", "a b").ends_with("A name is 1 to 16 letters. What's your name?\n")
+    expect send("other", "ANN") == "That name is taken. What's your name?\n"
+    close("ann")
+    wait(1s)
+    expect send("other", "ann").starts_with("Welcome, Ann.")
+  })
+}
+
+test "of clients that ask for a name at once, one gets it" {
+  with_server(() => {
+    replies = simulate(only: [], () => tasks.map_index(3, i => { send("client-{i}", "ann") }))
+    expect replies.count(reply => reply.contains("Welcome, Ann.")) == 1
+    expect replies.count(reply => reply.contains("That name is taken.")) == 2
+  })
+}
+
+test "a mistake gets advice, and an overlong line ends the connection" {
+  with_server(() => {
+    join(["ann"])
+    expect send("ann", "") == ""
+    expect send("ann", "dance") == "Nobody here knows how to do that. Try: help\n"
+    expect send("ann", "say \x1b[2J") == "Please use plain text.\n"
+    expect send("ann", "say {"a".repeat(508)}") == "Ann says: {"a".repeat(508)}\n"
+
+    reply = write_bytes("ann", "say {"a".repeat(509)}\n", 1s)
+    expect reply.bytes() == "That line is too long. Goodbye.\n" and reply.is_closed()
+  })
+}
+
+test "a web page can't post its way into the game" {
+  with_server(() => {
+    join(["ann"])
+    expect write_bytes("page", "POST / HTTP/1.1\r\nHost: a\r\n\r\neve\nsay hi\n", 1s).is_closed()
+    expect receive("ann") == ""
+  })
+}
+
+test "a shutdown says goodbye, and doesn't wait for an idle player" {
+  with_server(() => {
+    join(["ann"])
+    since = checkpoint()
+    send_sigterm()
+    expect since.exit_codes() == [0]
+    expect checkpoint().at - since.at < 3000
+    expect receive("ann") == "The server is closing. Goodbye.\n"
+  })
+}

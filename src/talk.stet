@@ -1,0 +1,81 @@
+// Handles one connection: it asks for a name, and then reads commands and sends the player's
+// outbox.
+import net
+import shared_state
+import tasks
+import server/listener
+import ./command
+import ./game { Shared }
+import ./prose
+
+const max_line_size = 512
+const max_players = 256
+
+pub const options: listener.Options = listener.Options {
+  max_connections: max_players,
+  files_per_connection: 0,
+  memory_per_connection: 256 << 10,
+  shutdown_timeout: 4s,
+}
+
+// However the connection ends, even in a panic, its Seat is dropped, and the player leaves.
+unique type Seat { name: Text } cleanup leave(name)
+
+fn leave(name: Str) {
+  shared_state.change(Shared, (state, tx) => state.leave(edit tx, name))
+}
+
+pub fn handle_connection(edit connection: listener.Connection) {
+  connection.send("{prose.greeting}\n")
+  seat = take_seat(edit connection)
+  connection.idle_timeout = forever  // A player may only listen. TCP keepalive drops a dead one.
+  loop {
+    outbox = shared_state.change(Shared, (state, _) => state.take_output(seat.name))
+    connection.send(outbox.text)
+    if outbox.is_last { return }
+
+    connection.mark_idle()
+    line = connection.read_line_or(
+      max_line_size,
+      game.output_for(seat.name),
+      () => shared_state.read(Shared, state => state.has_output(seat.name)),
+    ) else continue
+
+    if not line.trim().is_empty() { obey(seat.name, line) }
+  }
+}
+
+// Asks until the client gives a name that's valid and free.
+fn take_seat(edit connection: listener.Connection) -> Seat {
+  loop {
+    connection.mark_idle()
+    name = command.parse_name(connection.read_line(max_line_size)) else {
+      connection.send("A name is 1 to {command.max_name_size} letters. What's your name?\n")
+      continue
+    }
+
+    if shared_state.change(Shared, (state, tx) => state.join(edit tx, name)) {
+      return Seat { name }
+    }
+
+    connection.send("That name is taken. What's your name?\n")
+  }
+}
+
+fn obey(name: Str, line: [u8]) {
+  order = command.parse(line) catch mistake {
+    return shared_state.change(Shared, (state, tx) => state.tell(edit tx, name, mistake.advice))
+  }
+
+  shared_state.change(Shared, (state, tx) => state.run(edit tx, name, order))
+}
+
+// The listener calls this whenever a connection ends, unless handle_connection returned normally.
+pub fn send_goodbye(socket: net.Conn, reason: listener.EndReason) {
+  match reason {
+    :full => _ = Net.write(socket, "The village is full. Try again later.\n")
+    :draining => _ = Net.write(socket, "The server is closing. Goodbye.\n")
+    :too_long => _ = Net.write(socket, "That line is too long. Goodbye.\n")
+    :idle | :stopped(_) | :closed | :aborted => {}
+  }
+}
