@@ -1,13 +1,15 @@
 // Reads what players type.
+import ./lore { Place }
 
 pub const max_name_size = 16
 
-pub type Command = help | say(Text) | quit
+pub type Command = help | look | go(Place) | say(Text) | quit
 
 pub table Mistake | advice: Str {
   unprintable     | "Please use plain text."
   unknown         | "Nobody here knows how to do that. Try: help"
   no_message      | "Add your message, as in: say hello"
+  no_place        | "You can go to the square, mill, meadow, garden, orchard or bakery."
 }
 
 // Returns the name with a capital, so that "ann" and "ANN" are the same player. Everyone sees a
@@ -28,9 +30,14 @@ pub fn parse(line: [u8]) -> Command fails Mistake {
   if text.char_list().any(char => char.is_unsafe_to_print()) { fail Mistake.unprintable }
 
   lower = text.lower_ascii()
-  match lower.words().list() {
-    ["say", ..] => :say(message_in(text))
+  words = lower.words().list()
+  if words is ["say", ..] { return :say(message_in(text)) }
+
+  match words.filter(word => word != "the" and word != "to") {
     ["help"] => :help
+    ["look"] | ["l"] => :look
+    ["go", place] => :go(Place.from_name(place) else fail Mistake.no_place)
+    ["go", ..] => fail Mistake.no_place
     ["quit"] => :quit
     else => fail Mistake.unknown
   }

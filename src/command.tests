@@ -9,6 +9,8 @@ expect parse("  SAY  Hello,  Bob ") == :say("Hello,  Bob")
 expect parse("say ") fails :no_message
 expect parse("say a\rBob says: b") fails :unprintable
 expect parse([0xff]) fails :unprintable
+expect parse("Go to the Mill") == :go(:mill)
+expect parse("go moon") fails :no_place
 expect parse("dance") fails :unknown
 
 test "no line makes the parser panic" (line: List<u8>) {

@@ -4,6 +4,7 @@ import shared_state { SharedState, Table, Tx, Visitor }
 import tasks
 import ./command { Command }
 import ./prose
+import ./world { World }
 
 const max_outbox_size = 128 << 10  // A player who falls further behind than this is disconnected.
 const output_added = tasks.Notify.new()
@@ -13,7 +14,7 @@ pub shared port Shared = SharedState<Game>
 // What a player has yet to be sent. If `is_last` is set, their connection ends after that.
 pub data Outbox { text: Text = "", is_last: Bool = false }
 
-pub type Game { outboxes: Table<Text, Outbox> = Table() }
+pub type Game { world: World = World(), outboxes: Table<Text, Outbox> = Table() }
 
 fn Game.visit_tables(edit self, edit visitor: Visitor) { @outboxes.visit(edit visitor) }
 
@@ -21,14 +22,16 @@ pub fn new() -> SharedState<Game> { shared_state.new(Game {}, Game.visit_tables)
 
 // Returns false if the name is taken.
 pub fn Game.join(edit self, edit tx: Tx, name: Str) -> Bool {
-  if @outboxes.has(name) { return false }
+  if not @world.join(name) { return false }
   @tell_all(edit tx, @outboxes.keys(), "{name} arrives in the village.")
   @outboxes.put(name, Outbox {})
   @tell(edit tx, name, "Welcome, {name}. Type help to see what you can do.")
+  @tell(edit tx, name, prose.surroundings(@world, name))
   true
 }
 
 pub fn Game.leave(edit self, edit tx: Tx, name: Str) {
+  @world.leave(name)
   @outboxes.remove(name)
   @tell_all(edit tx, @outboxes.keys(), "{name} leaves the village.")
 }
@@ -36,6 +39,11 @@ pub fn Game.leave(edit self, edit tx: Tx, name: Str) {
 pub fn Game.run(edit self, edit tx: Tx, name: Str, order: Command) {
   match order {
     :help => @tell(edit tx, name, prose.help)
+    :look => @tell(edit tx, name, prose.surroundings(@world, name))
+    :go(place) => {
+      @world.walk(name, place)
+      @tell(edit tx, name, prose.surroundings(@world, name))
+    }
     :say(message) => @tell_all(edit tx, @outboxes.keys(), "{name} says: {message}")
     :quit => {
       @tell(edit tx, name, "Goodbye.")

@@ -36,6 +36,21 @@ test "players meet, talk and leave" {
   })
 }
 
+test "a player sees the things and the people at the place where they stand" {
+  with_server(() => {
+    join(["ann", "bob"])
+    expect send("ann", "look").ends_with("wishing well.\n  With you: Bob.\n")
+    expect send("ann", "go to the mill") == """
+      You are at the mill, between the millpond and the meadow's ditch.
+        The sluice is shut.
+        The ducks are on the millpond.
+        The ladder is at the mill.
+
+      """
+    expect send("bob", "look").ends_with("wishing well.\n")
+  })
+}
+
 test "a name has to be valid and free, and a dropped connection frees it" {
   with_server(() => {
     join(["ann"])

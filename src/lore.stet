@@ -1,0 +1,57 @@
+// What a village is made of. This is all data: village.stet has the rules that apply it.
+
+pub table Place | view: Str {
+  square        | "You are in the square, where the mayor polishes a coin beside the wishing well."
+  mill          | "You are at the mill, between the millpond and the meadow's ditch."
+  meadow        | "You are at the meadow, the lowest ground in the village."
+  garden        | "You are in the vicar's garden, whose hedge is mostly holes."
+  orchard       | "You are in the orchard, where the children eye the high apples."
+  bakery        | "You are at the bakery, whose chimney points straight at the orchard."
+}
+
+// The objects, each with the state that it has in a new village.
+pub table Thing | at_first: Fact {
+  sluice        | :sluice_shut
+  meadow        | :meadow_dry
+  ducks         | :ducks_on_pond
+  goat          | :goat_in_meadow
+  cabbages      | :cabbages_growing
+  ladder        | :ladder_at_mill
+  basket        | :basket_empty
+  oven          | :oven_cold
+  pie           | :no_pie
+  cat           | :cat_on_step
+  pigeons       | :pigeons_on_roof
+  bees          | :bees_in_hive
+}
+
+pub const thing_count = Thing.all.size
+
+// Each state that a thing can be in, and where it can then be seen.
+pub table Fact      | thing: Thing | place: Place | text: Str {
+  sluice_shut       | :sluice      | :mill        | "the sluice is shut"
+  sluice_open       | :sluice      | :mill        | "the sluice is open"
+  meadow_dry        | :meadow      | :meadow      | "the meadow is dry"
+  meadow_flooded    | :meadow      | :meadow      | "the meadow is flooded"
+  ducks_on_pond     | :ducks       | :mill        | "the ducks are on the millpond"
+  ducks_in_meadow   | :ducks       | :meadow      | "the ducks are in the meadow"
+  goat_in_meadow    | :goat        | :meadow      | "the goat is in the meadow"
+  goat_in_garden    | :goat        | :garden      | "the goat is in the garden"
+  cabbages_growing  | :cabbages    | :garden      | "the cabbages are growing"
+  cabbages_ruined   | :cabbages    | :garden      | "the cabbages are ruined"
+  ladder_at_mill    | :ladder      | :mill        | "the ladder is at the mill"
+  ladder_in_orchard | :ladder      | :orchard     | "the ladder is in the orchard"
+  ladder_at_bakery  | :ladder      | :bakery      | "the ladder is at the bakery"
+  basket_empty      | :basket      | :orchard     | "the apple basket is empty"
+  basket_full       | :basket      | :orchard     | "the apple basket is full"
+  oven_cold         | :oven        | :bakery      | "the oven is cold"
+  oven_lit          | :oven        | :bakery      | "the oven is lit"
+  no_pie            | :pie         | :bakery      | "the windowsill is bare"
+  pie_on_sill       | :pie         | :bakery      | "a pie is on the windowsill"
+  cat_on_step       | :cat         | :bakery      | "the cat is on the doorstep"
+  cat_on_roof       | :cat         | :bakery      | "the cat is on the roof"
+  pigeons_on_roof   | :pigeons     | :bakery      | "the pigeons are on the roof"
+  pigeons_in_garden | :pigeons     | :garden      | "the pigeons are in the garden"
+  bees_in_hive      | :bees        | :orchard     | "the bees are in their hive"
+  bees_in_square    | :bees        | :square      | "the bees are swarming in the square"
+}

@@ -1,0 +1,23 @@
+// The village and the players in it.
+import ./lore { Place }
+import ./village { Village }
+
+pub data Player { place: Place }
+
+pub type World {
+  pub readonly village: Village = Village(),
+  pub readonly players: Map<Text, Player> = Map(),
+}
+
+pub fn World.new() -> World { World {} }
+
+// Returns false if the name is taken.
+pub fn World.join(edit self, name: Str) -> Bool {
+  if @players.has(name) { return false }
+  @players[name] = Player { place: :square }
+  true
+}
+
+pub fn World.leave(edit self, name: Str) { @players.swap_remove(name) }
+
+pub fn World.walk(edit self, name: Str, place: Place) { @players[name].place = place }
