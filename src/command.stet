@@ -1,13 +1,13 @@
 // Reads what players type.
-import ./lore { Place }
+import ./lore { Action, Place }
 
 pub const max_name_size = 16
 
-pub type Command = help | look | go(Place) | say(Text) | quit
+pub type Command = help | look | go(Place) | act(Action) | say(Text) | quit
 
 pub table Mistake | advice: Str {
   unprintable     | "Please use plain text."
-  unknown         | "Nobody here knows how to do that. Try: help"
+  unknown         | "Nobody here knows how to do that. Try: look, or help"
   no_message      | "Add your message, as in: say hello"
   no_place        | "You can go to the square, mill, meadow, garden, orchard or bakery."
 }
@@ -30,12 +30,16 @@ pub fn parse(line: [u8]) -> Command fails Mistake {
   if text.char_list().any(char => char.is_unsafe_to_print()) { fail Mistake.unprintable }
 
   lower = text.lower_ascii()
-  words = lower.words().list()
-  if words is ["say", ..] { return :say(message_in(text)) }
+  if lower.words().first() == "say" { return :say(message_in(text)) }
 
-  match words.filter(word => word != "the" and word != "to") {
+  words = key_words(lower)
+  if Action.all.first_where(action => key_words(action.words) == words) is some(action) {
+    return :act(action)
+  }
+
+  match words {
     ["help"] => :help
-    ["look"] | ["l"] => :look
+    ["look"] => :look
     ["go", place] => :go(Place.from_name(place) else fail Mistake.no_place)
     ["go", ..] => fail Mistake.no_place
     ["quit"] => :quit
@@ -47,4 +51,19 @@ pub fn parse(line: [u8]) -> Command fails Mistake {
 fn message_in(text: Str) -> Text fails Mistake {
   (_, rest) = text.trim().cut(' ')
   (rest else fail Mistake.no_message).trim()
+}
+
+// Leaves out the words that don't matter, and gives each verb its usual spelling.
+fn key_words(text: Str) -> List<Str> {
+  text.words().filter(word => word is not ("the" | "to")).map(word => usual_word(word))
+}
+
+fn usual_word(word: Str) -> Str {
+  match word {
+    "close" => "shut"
+    "lead" | "move" | "take" => "carry"
+    "walk" => "go"
+    "l" => "look"
+    else => word
+  }
 }

@@ -17,3 +17,11 @@ test "no line makes the parser panic" (line: List<u8>) {
   _ = parse_name(line)
   _ = parse(line) catch _ { return }
 }
+
+test "each action's words are read as that action" {
+  action = each(Action.all)
+  expect parse(action.words) == :act(action)
+}
+
+expect parse("Move the ladder to the bakery") == :act(:ladder_to_bakery)
+expect parse("close sluice") == :act(:shut_sluice)

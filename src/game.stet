@@ -3,6 +3,7 @@
 import shared_state { SharedState, Table, Tx, Visitor }
 import tasks
 import ./command { Command }
+import ./lore { Action }
 import ./prose
 import ./world { World }
 
@@ -44,12 +45,19 @@ pub fn Game.run(edit self, edit tx: Tx, name: Str, order: Command) {
       @world.walk(name, place)
       @tell(edit tx, name, prose.surroundings(@world, name))
     }
+    :act(action) => @act(edit tx, name, action)
     :say(message) => @tell_all(edit tx, @outboxes.keys(), "{name} says: {message}")
     :quit => {
       @tell(edit tx, name, "Goodbye.")
       @outboxes.at_to_edit(name).is_last = true
     }
   }
+}
+
+fn Game.act(edit self, edit tx: Tx, name: Str, action: Action) {
+  @world.act(name, action) catch obstacle { return @tell(edit tx, name, prose.refusal(obstacle)) }
+
+  @tell_all(edit tx, @outboxes.keys(), "{name} {action.deed}.")
 }
 
 pub fn Game.tell(edit self, edit tx: Tx, name: Str, text: Str) {

@@ -55,3 +55,26 @@ pub table Fact      | thing: Thing | place: Place | text: Str {
   bees_in_hive      | :bees        | :orchard     | "the bees are in their hive"
   bees_in_square    | :bees        | :square      | "the bees are swarming in the square"
 }
+
+// What a player can do. `words` is the command, and `deed` follows the player's name.
+pub table Action    | words: Str                | makes: Fact        | deed: Str {
+  open_sluice       | "open sluice"             | :sluice_open       | "winds the sluice open"
+  shut_sluice       | "shut sluice"             | :sluice_shut       | "winds the sluice shut"
+  goat_to_meadow    | "lead goat to meadow"     | :goat_in_meadow    | "drags the goat to the meadow"
+  goat_to_garden    | "lead goat to garden"     | :goat_in_garden    | "lets the goat into the garden"
+  plant_cabbages    | "plant cabbages"          | :cabbages_growing  | "plants a fresh row of cabbages"
+  ladder_to_mill    | "carry ladder to mill"    | :ladder_at_mill    | "puts the ladder away at the mill"
+  ladder_to_orchard | "carry ladder to orchard" | :ladder_in_orchard | "leans the ladder on an apple tree"
+  ladder_to_bakery  | "carry ladder to bakery"  | :ladder_at_bakery  | "leans the ladder on the bakery"
+  empty_basket      | "empty basket"            | :basket_empty      | "tips the apples out for the pigs"
+  light_oven        | "light oven"              | :oven_lit          | "lights the oven"
+  douse_oven        | "douse oven"              | :oven_cold         | "douses the oven"
+  eat_pie           | "eat pie"                 | :no_pie            | "eats the whole pie, for the good of the village"
+  rescue_cat        | "rescue cat"              | :cat_on_step       | "fetches the cat down, and gets no thanks"
+  gather_bees       | "gather bees"             | :bees_in_hive      | "carries the swarm back to its hive in a hat"
+}
+
+// What has to be so before an action can be done.
+pub fn Action.needs(self) -> Fact? {
+  if self is :rescue_cat { :ladder_at_bakery } else { none }
+}

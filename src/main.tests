@@ -45,9 +45,23 @@ test "a player sees the things and the people at the place where they stand" {
         The sluice is shut.
         The ducks are on the millpond.
         The ladder is at the mill.
+        You could: open sluice, carry ladder to orchard, carry ladder to bakery
 
       """
     expect send("bob", "look").ends_with("wishing well.\n")
+  })
+}
+
+test "a player has to be beside a thing to move it, and goes along with it" {
+  with_server(() => {
+    join(["ann", "bob"])
+    expect send("ann", "carry ladder to orchard")
+      == "Not from here: the ladder is at the mill. Try: go mill\n"
+    _ = send("ann", "go mill")
+    expect send("ann", "carry ladder to orchard") == "Ann leans the ladder on an apple tree.\n"
+    expect receive("bob") == "Ann leans the ladder on an apple tree.\n"
+    expect send("ann", "look").starts_with("You are in the orchard")
+    expect send("ann", "carry ladder to orchard") == "No need: the ladder is in the orchard.\n"
   })
 }
 
@@ -74,7 +88,7 @@ test "a mistake gets advice, and an overlong line ends the connection" {
   with_server(() => {
     join(["ann"])
     expect send("ann", "") == ""
-    expect send("ann", "dance") == "Nobody here knows how to do that. Try: help\n"
+    expect send("ann", "dance") == "Nobody here knows how to do that. Try: look, or help\n"
     expect send("ann", "say \x1b[2J") == "Please use plain text.\n"
     expect send("ann", "say {"a".repeat(508)}") == "Ann says: {"a".repeat(508)}\n"
 

@@ -1,6 +1,6 @@
 // The village and the players in it.
-import ./lore { Place }
-import ./village { Village }
+import ./lore { Action, Place }
+import ./village { Obstacle, Village }
 
 pub data Player { place: Place }
 
@@ -21,3 +21,10 @@ pub fn World.join(edit self, name: Str) -> Bool {
 pub fn World.leave(edit self, name: Str) { @players.swap_remove(name) }
 
 pub fn World.walk(edit self, name: Str, place: Place) { @players[name].place = place }
+
+// The player ends up wherever the thing does, as when they carry the ladder.
+pub fn World.act(edit self, name: Str, action: Action) fails Obstacle {
+  if @village.obstacle(action, @players[name].place) is some(obstacle) { fail obstacle }
+  @village = @village.after(action.makes)
+  @players[name].place = action.makes.place
+}
