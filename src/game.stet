@@ -40,6 +40,7 @@ pub fn Game.leave(edit self, edit tx: Tx, name: Str) {
 pub fn Game.run(edit self, edit tx: Tx, name: Str, order: Command) {
   match order {
     :help => @tell(edit tx, name, prose.help)
+    :almanac => @tell(edit tx, name, prose.almanac())
     :look => @tell(edit tx, name, prose.surroundings(@world, name))
     :go(place) => {
       @world.walk(name, place)
@@ -55,9 +56,16 @@ pub fn Game.run(edit self, edit tx: Tx, name: Str, order: Command) {
 }
 
 fn Game.act(edit self, edit tx: Tx, name: Str, action: Action) {
+  before = @world.village
   @world.act(name, action) catch obstacle { return @tell(edit tx, name, prose.refusal(obstacle)) }
 
   @tell_all(edit tx, @outboxes.keys(), "{name} {action.deed}.")
+  for line in prose.omens(before, @world.village) { @tell_all(edit tx, @outboxes.keys(), line) }
+}
+
+pub fn Game.chime(edit self, edit tx: Tx) {
+  for line in prose.chime_news(@world.village) { @tell_all(edit tx, @outboxes.keys(), line) }
+  @world.chime()
 }
 
 pub fn Game.tell(edit self, edit tx: Tx, name: Str, text: Str) {

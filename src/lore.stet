@@ -78,3 +78,27 @@ pub table Action    | words: Str                | makes: Fact        | deed: Str
 pub fn Action.needs(self) -> Fact? {
   if self is :rescue_cat { :ladder_at_bakery } else { none }
 }
+
+// A number of chimes of the village clock.
+pub type Countdown = Int where 0 <= it <= 4
+
+// A consequence is set off whenever its causes hold and its effect doesn't. It comes `delay` chimes
+// later, even if a cause has been removed by then. No chain may loop, or a village that nobody
+// lives in would never hold still to be matched.
+pub table Consequence | cause: Fact        | also: Fact?       | effect: Fact       | delay: Countdown {
+  flood               | :sluice_open       | none              | :meadow_flooded    | 3
+  drain               | :sluice_shut       | none              | :meadow_dry        | 3
+  ducks_arrive        | :meadow_flooded    | none              | :ducks_in_meadow   | 2
+  ducks_leave         | :meadow_dry        | none              | :ducks_on_pond     | 2
+  goat_bolts          | :meadow_flooded    | none              | :goat_in_garden    | 3
+  goat_feasts         | :goat_in_garden    | none              | :cabbages_ruined   | 4
+  harvest             | :ladder_in_orchard | none              | :basket_full       | 3
+  baking              | :basket_full       | :oven_lit         | :pie_on_sill       | 4
+  swarm               | :oven_lit          | none              | :bees_in_square    | 3
+  cat_climbs          | :pie_on_sill       | :ladder_at_bakery | :cat_on_roof       | 2
+  pigeons_flee        | :cat_on_roof       | none              | :pigeons_in_garden | 2
+  pigeons_return      | :cat_on_step       | none              | :pigeons_on_roof   | 2
+  pigeons_feast       | :pigeons_in_garden | none              | :cabbages_ruined   | 4
+}
+
+pub const consequence_count = Consequence.all.size

@@ -5,8 +5,9 @@ import server/scenarios { checkpoint, close, send_sigterm, wait, write_bytes }
 
 with scenarios
 
+// The clock is slow, so that it only chimes when a test waits for it.
 fn with_server(scenario: fn()) {
-  scenarios.run(main, settings: ["--listen", "127.0.0.1:8090"], scenario)
+  scenarios.run(main, settings: ["--listen", "127.0.0.1:8090", "--chime", "1m"], scenario)
 }
 
 // Sends a line on the player's connection, which stays open, and returns all that has arrived.
@@ -15,6 +16,8 @@ fn send(player: Str, line: Str) -> Text {
 }
 
 fn receive(player: Str) -> Text { write_bytes(player, "", 200ms).bytes().utf8_lossy() }
+
+fn wait_chimes(count: Int) { wait(1m * count) }
 
 // Joins the players in order, and drops what they've been told.
 fn join(players: [Str]) {
@@ -58,10 +61,35 @@ test "a player has to be beside a thing to move it, and goes along with it" {
     expect send("ann", "carry ladder to orchard")
       == "Not from here: the ladder is at the mill. Try: go mill\n"
     _ = send("ann", "go mill")
-    expect send("ann", "carry ladder to orchard") == "Ann leans the ladder on an apple tree.\n"
-    expect receive("bob") == "Ann leans the ladder on an apple tree.\n"
+    news = """
+      Ann leans the ladder on an apple tree.
+        Children swarm up the ladder: the apple basket will fill in 3 chimes.
+
+      """
+    expect send("ann", "carry ladder to orchard") == news
+    expect receive("bob") == news
     expect send("ann", "look").starts_with("You are in the orchard")
     expect send("ann", "carry ladder to orchard") == "No need: the ladder is in the orchard.\n"
+  })
+}
+
+test "consequences come as the clock chimes" {
+  with_server(() => {
+    join(["ann"])
+    expect send("ann", "almanac").contains(
+      "  When the apple basket is full and the oven is lit, a pie will be ready in 4 chimes.\n"
+    )
+    _ = send("ann", "go mill\nopen sluice")
+    wait_chimes(2)
+    expect receive("ann") == ""
+    expect send("ann", "go meadow").contains("  The meadow will flood in 1 chime.\n")
+    wait_chimes(1)
+    expect receive("ann") == """
+      Dong! The meadow floods.
+        There is excited quacking: the ducks will move to the meadow in 2 chimes.
+        The goat looks at its wet feet: the goat will bolt to the garden in 3 chimes.
+
+      """
   })
 }
 

@@ -1,11 +1,16 @@
 // One version of the village, without its players.
 import arrays
-import ./lore { Action, Fact, Place, Thing, thing_count }
+import ./lore { Action, Consequence, Countdown, Fact, Place, Thing, consequence_count, thing_count }
 
-pub type Village { facts: [Fact; thing_count] }
+// This is all that there is to a village, and it has only one form, so two villages match exactly
+// when they're `==`. A consequence that isn't pending has a countdown of 0.
+pub type Village { facts: [Fact; thing_count], countdowns: [Countdown; consequence_count] }
 
 pub fn Village.new() -> Village {
-  Village { facts: arrays.map(Thing.all, thing => thing.at_first) }
+  Village {
+    facts: arrays.map(Thing.all, thing => thing.at_first),
+    countdowns: [0; consequence_count],
+  }
 }
 
 pub fn Village.state_of(self, thing: Thing) -> Fact { @facts[Int(thing)] }
@@ -16,11 +21,48 @@ pub fn Village.facts_at(self, place: Place) -> List<Fact> {
 
 pub fn Village.has(self, fact: Fact) -> Bool { @state_of(fact.thing) == fact }
 
+pub fn Village.countdown(self, consequence: Consequence) -> Countdown {
+  @countdowns[Int(consequence)]
+}
+
+pub fn Village.pending(self) -> List<Consequence> {
+  Consequence.all.filter(consequence => @countdown(consequence) > 0)
+}
+
 // Returns the village once `fact` has been made true.
 pub fn Village.after(self, fact: Fact) -> Village {
   var next = self
   next.facts[Int(fact.thing)] = fact
+  next.set_off_consequences()
   next
+}
+
+// Returns the village one chime later.
+pub fn Village.after_chime(self) -> Village {
+  var next = self
+  for consequence in Consequence.all {
+    countdown = @countdown(consequence)
+    if countdown > 0 { next.countdowns[Int(consequence)] = countdown - 1 }
+    if countdown == 1 {
+      next.facts[Int(consequence.effect.thing)] = consequence.effect
+    }
+  }
+
+  next.set_off_consequences()
+  next
+}
+
+fn Village.set_off_consequences(edit self) {
+  for consequence in Consequence.all {
+    if @countdown(consequence) == 0 and @gives_rise_to(consequence) {
+      @countdowns[Int(consequence)] = consequence.delay
+    }
+  }
+}
+
+fn Village.gives_rise_to(self, consequence: Consequence) -> Bool {
+  if consequence.also is some(also) and not @has(also) { return false }
+  @has(consequence.cause) and not @has(consequence.effect)
 }
 
 pub type Obstacle = already_so(Fact) | out_of_reach(Fact) | lacking(Fact)

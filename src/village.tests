@@ -14,3 +14,40 @@ test "the cat can only be rescued with the ladder" {
   expect stuck.obstacle(:rescue_cat, :bakery) == :lacking(:ladder_at_bakery)
   expect stuck.after(:ladder_at_bakery).obstacle(:rescue_cat, :bakery) is none
 }
+
+fn Village.after_chimes(self, count: Int) -> Village {
+  var later = self
+  for _ in 0..count { later = later.after_chime() }
+  later
+}
+
+expect Village().after_chime() == Village()
+
+test "an open sluice floods the meadow, which sends the goat to ruin the cabbages" {
+  opened = Village().after(:sluice_open)
+  expect opened.pending() == [:flood]
+  expect opened.after_chimes(2).has(:meadow_dry)
+  expect opened.after_chimes(3).has(:meadow_flooded)
+  expect opened.after_chimes(3).pending() == [:ducks_arrive, :goat_bolts]
+  expect opened.after_chimes(9).has(:cabbages_growing)
+  expect opened.after_chimes(10).has(:cabbages_ruined)
+  expect opened.after_chimes(10).pending().is_empty()
+}
+
+test "a consequence still comes once its cause is gone" {
+  shut_again = Village().after(:sluice_open).after_chime().after(:sluice_shut)
+  expect Thing.all.all(thing => shut_again.state_of(thing) == thing.at_first)
+  expect shut_again != Village()
+  expect shut_again.after_chimes(2).has(:meadow_flooded)
+  expect shut_again.after_chimes(5).has(:meadow_dry)
+}
+
+test "a pie takes both apples and a lit oven" {
+  expect Village().after(each(Fact.basket_full, Fact.oven_lit)).after_chimes(9).has(:no_pie)
+  expect Village().after(:basket_full).after(:oven_lit).after_chimes(4).has(:pie_on_sill)
+}
+
+test "the order of moves within a chime leaves no trace" {
+  expect Village().after(:sluice_open).after(:oven_lit)
+    == Village().after(:oven_lit).after(:sluice_open)
+}

@@ -28,3 +28,5 @@ pub fn World.act(edit self, name: Str, action: Action) fails Obstacle {
   @village = @village.after(action.makes)
   @players[name].place = action.makes.place
 }
+
+pub fn World.chime(edit self) { @village = @village.after_chime() }
