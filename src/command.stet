@@ -3,7 +3,7 @@ import ./lore { Action, Place }
 
 pub const max_name_size = 16
 
-pub type Command = help | almanac | look | go(Place) | act(Action) | say(Text) | quit
+pub type Command = help | almanac | look | go(Place) | act(Action) | toss | say(Text) | quit
 
 pub table Mistake | advice: Str {
   unprintable     | "Please use plain text."
@@ -43,6 +43,7 @@ pub fn parse(line: [u8]) -> Command fails Mistake {
     ["look"] => :look
     ["go", place] => :go(Place.from_name(place) else fail Mistake.no_place)
     ["go", ..] => fail Mistake.no_place
+    ["toss"] | ["toss", "coin"] => :toss
     ["quit"] => :quit
     else => fail Mistake.unknown
   }

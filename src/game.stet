@@ -1,11 +1,13 @@
 // The state that all connections share: it runs each command, and decides who is told what. A
 // change runs on a draft, so if it fails or panics, the game stays as it was.
+import random { Rng }
 import shared_state { SharedState, Table, Tx, Visitor }
 import tasks
 import ./command { Command }
 import ./lore { Action }
+import ./mayor
 import ./prose
-import ./world { World }
+import ./world { Title, VersionLimit, World }
 
 const max_outbox_size = 128 << 10  // A player who falls further behind than this is disconnected.
 const output_added = tasks.Notify.new()
@@ -15,26 +17,31 @@ pub shared port Shared = SharedState<Game>
 // What a player has yet to be sent. If `is_last` is set, their connection ends after that.
 pub data Outbox { text: Text = "", is_last: Bool = false }
 
-pub type Game { world: World = World(), outboxes: Table<Text, Outbox> = Table() }
+pub type Game { world: World, luck: Rng, outboxes: Table<Text, Outbox> = Table() }
 
 fn Game.visit_tables(edit self, edit visitor: Visitor) { @outboxes.visit(edit visitor) }
 
-pub fn new() -> SharedState<Game> { shared_state.new(Game {}, Game.visit_tables) }
+pub fn new(max_versions: VersionLimit, seed: i128) -> SharedState<Game> {
+  shared_state.new(Game { world: World(max_versions), luck: random.new(seed) }, Game.visit_tables)
+}
 
 // Returns false if the name is taken.
 pub fn Game.join(edit self, edit tx: Tx, name: Str) -> Bool {
   if not @world.join(name) { return false }
-  @tell_all(edit tx, @outboxes.keys(), "{name} arrives in the village.")
   @outboxes.put(name, Outbox {})
   @tell(edit tx, name, "Welcome, {name}. Type help to see what you can do.")
   @tell(edit tx, name, prose.surroundings(@world, name))
+
+  others = @outboxes.keys().filter(other => other != name)
+  @tell_all(edit tx, others, "{name} arrives in {prose.town_in(@world, @world.home_of(name))}.")
   true
 }
 
 pub fn Game.leave(edit self, edit tx: Tx, name: Str) {
+  home = @world.home_of(name)
   @world.leave(name)
   @outboxes.remove(name)
-  @tell_all(edit tx, @outboxes.keys(), "{name} leaves the village.")
+  @tell_all(edit tx, @outboxes.keys(), "{name} leaves {prose.town_in(@world, home)}.")
 }
 
 pub fn Game.run(edit self, edit tx: Tx, name: Str, order: Command) {
@@ -47,7 +54,8 @@ pub fn Game.run(edit self, edit tx: Tx, name: Str, order: Command) {
       @tell(edit tx, name, prose.surroundings(@world, name))
     }
     :act(action) => @act(edit tx, name, action)
-    :say(message) => @tell_all(edit tx, @outboxes.keys(), "{name} says: {message}")
+    :toss => @ask_for_toss(edit tx, name)
+    :say(message) => @tell_all(edit tx, @neighbors(name), "{name} says: {message}")
     :quit => {
       @tell(edit tx, name, "Goodbye.")
       @outboxes.at_to_edit(name).is_last = true
@@ -55,16 +63,59 @@ pub fn Game.run(edit self, edit tx: Tx, name: Str, order: Command) {
   }
 }
 
+// Returns all who live in this player's version, including the player.
+fn Game.neighbors(self, name: Str) -> List<Text> { @world.residents(@world.home_of(name)) }
+
 fn Game.act(edit self, edit tx: Tx, name: Str, action: Action) {
-  before = @world.village
+  before = @world.village_of(name)
+  witnesses = @neighbors(name)
   @world.act(name, action) catch obstacle { return @tell(edit tx, name, prose.refusal(obstacle)) }
 
-  @tell_all(edit tx, @outboxes.keys(), "{name} {action.deed}.")
-  for line in prose.omens(before, @world.village) { @tell_all(edit tx, @outboxes.keys(), line) }
+  @tell_all(edit tx, witnesses, "{name} {action.deed}.")
+  for line in prose.omens(before, @world.village_of(name)) { @tell_all(edit tx, witnesses, line) }
+}
+
+fn Game.ask_for_toss(edit self, edit tx: Tx, name: Str) {
+  if @world.players[name].place != :square {
+    return @tell(edit tx, name, "The mayor is in the square. Try: go square")
+  }
+
+  @toss(edit tx, @world.home_of(name)) catch _ {
+    @tell(
+      edit tx,
+      name,
+      "{@world.max_versions} versions are enough. The mayor won't toss until some villages merge.",
+    )
+  }
+}
+
+fn Game.toss(edit self, edit tx: Tx, title: Title) {
+  before = @world.versions[title]
+  residents = @world.residents(title)
+  question = mayor.pick_question(edit @luck, before)
+  to_heads = mayor.pick_heads(edit @luck, residents)
+  division = @world.toss(title, question, to_heads)
+
+  for name in @outboxes.keys() {
+    side = if to_heads.has(name) { division.heads } else { division.tails }
+    @tell(
+      edit tx,
+      name,
+      if residents.has(name) {
+        prose.toss_news(before, question, side)
+      } else {
+        prose.distant_toss(title, division)
+      },
+    )
+  }
 }
 
 pub fn Game.chime(edit self, edit tx: Tx) {
-  for line in prose.chime_news(@world.village) { @tell_all(edit tx, @outboxes.keys(), line) }
+  for title in @world.versions.keys() {
+    residents = @world.residents(title)
+    for line in prose.chime_news(@world.versions[title]) { @tell_all(edit tx, residents, line) }
+  }
+
   @world.chime()
 }
 

@@ -102,3 +102,13 @@ pub table Consequence | cause: Fact        | also: Fact?       | effect: Fact   
 }
 
 pub const consequence_count = Consequence.all.size
+
+// What the mayor settles with a coin, and what each side of it makes true.
+pub table Question | heads: Fact        | tails: Fact        | text: Str {
+  milling          | :sluice_open       | :sluice_shut       | "Should the mill run today?"
+  ladder           | :ladder_in_orchard | :ladder_at_bakery  | "Who gets the ladder?"
+  odd_job          | :sluice_open       | :ladder_in_orchard | "Which job comes first, the water or the apples?"
+  budget           | :oven_lit          | :goat_in_garden    | "Shall we pay for firewood, or have the vicar's lawn mown?"
+  fair             | :oven_lit          | :sluice_open       | "Will the fair have a baking contest, or a duck race?"
+  mice             | :cat_on_roof       | :oven_lit          | "How do we get the mice out of the bakery's thatch?"
+}

@@ -7,19 +7,23 @@ import tasks
 import server/listener
 import ./game { Shared }
 import ./talk
+import ./world { VersionLimit }
 
 type Interval = Duration where it > 0s
 
 // Runs a village that splits at each coin toss, for players with a line-by-line client.
 data Options is cli.Cli {
-  listen: net.Address,   // where players connect
-  chime: Interval = 5s,  // the time between chimes of the village clock
+  listen: net.Address,             // where players connect
+  chime: Interval = 5s,            // the time between chimes of the village clock
+  max_versions: VersionLimit = 4,  // tosses pause while there are this many versions
+  seed: u64?,                      // makes the mayor's luck repeat from one run to the next
 }
 
 // The exit code is 2 for a bad option, and 1 for any other failure.
 fn main() {
   options = cli.read<Options>("heads-town")
-  with Shared = game.new() {
+  seed = options.seed else Random.bytes(8).load_le64(0)
+  with Shared = game.new(options.max_versions, seed) {
     has_listened = listener.serve(
       options.listen.host,
       options.listen.port,

@@ -6,8 +6,22 @@ import server/scenarios { checkpoint, close, send_sigterm, wait, write_bytes }
 with scenarios
 
 // The clock is slow, so that it only chimes when a test waits for it.
-fn with_server(scenario: fn()) {
-  scenarios.run(main, settings: ["--listen", "127.0.0.1:8090", "--chime", "1m"], scenario)
+fn with_server(max_versions: Int = 4, scenario: fn()) {
+  limit = "{max_versions}"
+  scenarios.run(
+    main,
+    settings: [
+      "--listen",
+      "127.0.0.1:8090",
+      "--chime",
+      "1m",
+      "--seed",
+      "1",
+      "--max-versions",
+      limit,
+    ],
+    scenario,
+  )
 }
 
 // Sends a line on the player's connection, which stays open, and returns all that has arrived.
@@ -44,7 +58,7 @@ test "a player sees the things and the people at the place where they stand" {
     join(["ann", "bob"])
     expect send("ann", "look").ends_with("wishing well.\n  With you: Bob.\n")
     expect send("ann", "go to the mill") == """
-      You are at the mill, between the millpond and the meadow's ditch.
+      [The village] You are at the mill, between the millpond and the meadow's ditch.
         The sluice is shut.
         The ducks are on the millpond.
         The ladder is at the mill.
@@ -68,7 +82,7 @@ test "a player has to be beside a thing to move it, and goes along with it" {
       """
     expect send("ann", "carry ladder to orchard") == news
     expect receive("bob") == news
-    expect send("ann", "look").starts_with("You are in the orchard")
+    expect send("ann", "look").starts_with("[The village] You are in the orchard")
     expect send("ann", "carry ladder to orchard") == "No need: the ladder is in the orchard.\n"
   })
 }
@@ -90,6 +104,40 @@ test "consequences come as the clock chimes" {
         The goat looks at its wet feet: the goat will bolt to the garden in 3 chimes.
 
       """
+  })
+}
+
+test "a toss parts the players, who then see and hear only their own version" {
+  with_server(() => {
+    join(["ann", "bob"])
+    expect send("ann", "toss") == """
+      "Will the fair have a baking contest, or a duck race?" asks the mayor, and tosses the coin. The village divides.
+      Tails! You are in Tails Town, where the sluice is open.
+        Water races down the ditch: the meadow will flood in 3 chimes.
+
+      """
+    expect receive("bob").contains("Heads! You are in Heads Town, where the oven is lit.\n")
+
+    expect send("ann", "say Bob?") == "Ann says: Bob?\n"
+    expect not send("ann", "look").contains("Bob")
+    expect send("ann", "go mill\ncarry ladder to bakery").contains("The sluice is open.")
+    expect send("ann", "toss") == "The mayor is in the square. Try: go square\n"
+    expect receive("bob") == ""
+    expect send("bob", "go mill")
+      .contains("The sluice is shut.\n  The ducks are on the millpond.\n  The ladder")
+
+    wait_chimes(3)
+    expect receive("bob") == "Dong! The bees swarm into the square.\n"
+    expect receive("ann").starts_with("Dong! The meadow floods.\n")
+  })
+}
+
+test "of players who ask for a toss at once, only as many as the limit allows get one" {
+  with_server(max_versions: 2, () => {
+    players = ["ann", "bob", "cy", "di"]
+    join(players)
+    replies = simulate(only: [], () => tasks.map(players, player => send(player, "toss")))
+    expect replies.count(reply => reply.contains("until some villages merge")) == 3
   })
 }
 

@@ -1,7 +1,7 @@
 // What players read. Each text leaves out its last line ending.
-import ./lore { Consequence }
+import ./lore { Consequence, Question }
 import ./village { Obstacle, Village }
-import ./world { World }
+import ./world { Division, Title, World }
 
 pub const greeting = """
   HEADS TOWN, TAILS TOWN
@@ -14,27 +14,64 @@ pub const help = """
   look           see what's around you, and what you can do there
   go PLACE       walk to the square, mill, meadow, garden, orchard or bakery
   say MESSAGE    speak to your own village
+  toss           in the square, ask the mayor to settle something
   almanac        read what leads to what
   quit           leave the game
   """
 
-pub fn surroundings(world: World, name: Str) -> Text {
-  place = world.players[name].place
-  var lines: List<Text> = [place.view]
-  for fact in world.village.facts_at(place) { lines.push("  {sentence(fact.text)}") }
-  for consequence in world.village.pending() {
-    if consequence.effect.place == place {
-      lines.push("  {sentence(forecast(world.village, consequence))}")
-    }
+pub fn town(title: Title) -> Text {
+  name = match title.side {
+    :heads => "Heads Town"
+    :tails => "Tails Town"
   }
 
-  company =
-    world.players.keys().filter(other => other != name and world.players[other].place == place)
+  if title.number == 1 { name } else { "{name} {title.number}" }
+}
+
+// While there's only one version, it goes without a name.
+pub fn town_in(world: World, title: Title) -> Text {
+  if world.is_whole() { "the village" } else { town(title) }
+}
+
+pub fn surroundings(world: World, name: Str) -> Text {
+  player = world.players[name]
+  village = world.village_of(name)
+  var lines: List<Text> = ["[{capitalized(town_in(world, player.home))}] {player.place.view}"]
+  for fact in village.facts_at(player.place) { lines.push("  {capitalized(fact.text)}.") }
+  for consequence in village.pending() {
+    if consequence.effect.place != player.place { continue }
+    lines.push("  {capitalized(forecast(village, consequence))}.")
+  }
+
+  company = world.players.filter_map((other, it) => if other != name and it == player {
+    other
+  } else {
+    none
+  })
+
   if not company.is_empty() { lines.push("  With you: {company.sorted().join(", ")}.") }
 
-  actions = world.village.actions_at(place).map(action => action.words)
+  actions = village.actions_at(player.place).map(action => action.words)
   if not actions.is_empty() { lines.push("  You could: {actions.join(", ")}") }
   lines.join("\n")
+}
+
+// Tells of a toss in `before`, for a player who lands in `home`.
+pub fn toss_news(before: Village, question: Question, home: Title) -> Text {
+  (call, fact) = match home.side {
+    :heads => ("Heads!", question.heads)
+    :tails => ("Tails!", question.tails)
+  }
+
+  lines: List<Text> = [
+    "\"{question.text}\" asks the mayor, and tosses the coin. The village divides.",
+    "{call} You are in {town(home)}, where {fact.text}.",
+  ]
+  (lines + omens(before, before.after(fact))).join("\n")
+}
+
+pub fn distant_toss(title: Title, division: Division) -> Text {
+  "A coin rings down the well: {town(title)} divides into {town(division.heads)} and {town(division.tails)}."
 }
 
 pub fn refusal(obstacle: Obstacle) -> Text {
@@ -127,4 +164,4 @@ table arrival(consequence: Consequence) -> Str {
   :pigeons_feast  => "The pecked cabbages wilt."
 }
 
-fn sentence(words: Str) -> Text { "{words[..1].upper_ascii()}{words[1..]}." }
+fn capitalized(words: Str) -> Text { words[..1].upper_ascii() + words[1..] }

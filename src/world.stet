@@ -1,20 +1,45 @@
-// The village and the players in it.
-import ./lore { Action, Place }
+// All the versions of the village, and who lives in which. Only this module can change them.
+import ./lore { Action, Place, Question }
 import ./village { Obstacle, Village }
 
-pub data Player { place: Place }
+pub type VersionLimit = Int where 2 <= it <= 16
+pub type Side = heads | tails
+
+// The name of a version, as in "Tails Town 2". The two outcomes of a toss share a number.
+pub data Title { side: Side, number: Int }
+
+pub data Player { home: Title, place: Place }
 
 pub type World {
-  pub readonly village: Village = Village(),
-  pub readonly players: Map<Text, Player> = Map(),
+  pub readonly max_versions: VersionLimit,
+  pub readonly versions: Map<Title, Village>,
+  pub readonly players: Map<Text, Player>,
 }
 
-pub fn World.new() -> World { World {} }
+pub fn World.new(max_versions: VersionLimit) -> World {
+  var versions = Map<Title, Village>()
+  versions[Title { side: :heads, number: 1 }] = Village()
+  World { max_versions, versions, players: Map() }
+}
 
-// Returns false if the name is taken.
+pub fn World.is_whole(self) -> Bool { @versions.size == 1 }
+
+pub fn World.is_at_limit(self) -> Bool { @versions.size >= @max_versions }
+
+pub fn World.home_of(self, name: Str) -> Title { @players[name].home }
+
+pub fn World.village_of(self, name: Str) -> Village { @versions[@home_of(name)] }
+
+pub fn World.residents(self, title: Title) -> List<Text> {
+  @players.keys().filter(name => @home_of(name) == title).sorted()
+}
+
+// Puts a newcomer in the version that has the fewest players. Returns false if the name is taken.
 pub fn World.join(edit self, name: Str) -> Bool {
   if @players.has(name) { return false }
-  @players[name] = Player { place: :square }
+  home = @versions.keys().min_by(title => @players.count((_, player) => player.home == title))
+    else panic("there is always a version")
+  @players[name] = Player { home, place: :square }
   true
 }
 
@@ -24,9 +49,52 @@ pub fn World.walk(edit self, name: Str, place: Place) { @players[name].place = p
 
 // The player ends up wherever the thing does, as when they carry the ladder.
 pub fn World.act(edit self, name: Str, action: Action) fails Obstacle {
-  if @village.obstacle(action, @players[name].place) is some(obstacle) { fail obstacle }
-  @village = @village.after(action.makes)
+  Player { home, place } = @players[name]
+  before = @versions[home]
+  if before.obstacle(action, place) is some(obstacle) { fail obstacle }
+  @versions[home] = before.after(action.makes)
   @players[name].place = action.makes.place
 }
 
-pub fn World.chime(edit self) { @village = @village.after_chime() }
+pub fn World.chime(edit self) {
+  for title in @versions.keys() { @versions[title] = @versions[title].after_chime() }
+}
+
+pub data TossesPaused {}
+
+// The names that a toss gave to its outcomes.
+pub data Division { heads: Title, tails: Title }
+
+// Replaces a version with both outcomes of a toss. Those of its players who are in `to_heads` carry
+// on in one, and the rest in the other.
+pub fn World.toss(edit self, title: Title, question: Question, to_heads: Set<Text>) -> Division
+    fails TossesPaused {
+  if @is_at_limit() { fail TossesPaused {} }
+  before = @versions[title]
+  @versions.swap_remove(title)
+
+  number = free_number(@versions)
+  heads = Title { side: :heads, number }
+  tails = Title { side: :tails, number }
+  @versions[heads] = before.after(question.heads)
+  @versions[tails] = before.after(question.tails)
+  for name in @players.keys() {
+    edit player = @players[name]
+    if player.home == title {
+      player.home = if to_heads.has(name) { heads } else { tails }
+    }
+  }
+
+  Division { heads, tails }
+}
+
+// Numbers are used again, so that names stay short in a long game.
+fn free_number(versions: Map<Title, Village>) -> Int {
+  var number = 1
+  while versions.has(Title { side: :heads, number })
+      or versions.has(Title { side: :tails, number }) {
+    number += 1
+  }
+
+  number
+}

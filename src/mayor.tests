@@ -1,0 +1,21 @@
+import ./lore { Fact }
+
+test "a toss always makes a difference" (facts: List<Fact>, seed: Int) {
+  var village = Village(), luck = random.new(seed)
+  for fact in facts { village = village.after(fact) }
+  question = pick_question(edit luck, village)
+  expect village.after(question.heads) != village.after(question.tails)
+}
+
+test "a toss deals the players evenly" (count: u8, seed: Int) {
+  var luck = random.new(seed)
+  residents = List.filled_by(count, i => "player {i}")
+  heads = pick_heads(edit luck, residents)
+  expect heads.all(name => residents.has(name))
+  expect (heads.size * 2 - residents.size).abs() <= 1
+}
+
+test "a lone player may land on either side" {
+  var luck = random.new(1)
+  expect Set.of(List.filled_by(20, _ => pick_heads(edit luck, ["Ann"]).size)) == Set.of([0, 1])
+}
