@@ -7,7 +7,7 @@ import ./command { Command }
 import ./lore { Action }
 import ./mayor
 import ./prose
-import ./world { Title, VersionLimit, World }
+import ./world { Merger, Title, VersionLimit, World }
 
 const max_outbox_size = 128 << 10  // A player who falls further behind than this is disconnected.
 const output_added = tasks.Notify.new()
@@ -69,10 +69,13 @@ fn Game.neighbors(self, name: Str) -> List<Text> { @world.residents(@world.home_
 fn Game.act(edit self, edit tx: Tx, name: Str, action: Action) {
   before = @world.village_of(name)
   witnesses = @neighbors(name)
-  @world.act(name, action) catch obstacle { return @tell(edit tx, name, prose.refusal(obstacle)) }
+  merger = @world.act(name, action) catch obstacle {
+    return @tell(edit tx, name, prose.refusal(obstacle))
+  }
 
   @tell_all(edit tx, witnesses, "{name} {action.deed}.")
   for line in prose.omens(before, @world.village_of(name)) { @tell_all(edit tx, witnesses, line) }
+  if merger is some(merged) { @announce(edit tx, [merged]) }
 }
 
 fn Game.ask_for_toss(edit self, edit tx: Tx, name: Str) {
@@ -98,16 +101,16 @@ fn Game.toss(edit self, edit tx: Tx, title: Title) {
 
   for name in @outboxes.keys() {
     side = if to_heads.has(name) { division.heads } else { division.tails }
-    @tell(
-      edit tx,
-      name,
-      if residents.has(name) {
-        prose.toss_news(before, question, side)
-      } else {
-        prose.distant_toss(title, division)
-      },
-    )
+    news = if residents.has(name) {
+      prose.toss_news(before, question, side)
+    } else {
+      prose.distant_toss(title, division)
+    }
+
+    @tell(edit tx, name, news)
   }
+
+  @announce(edit tx, division.mergers)
 }
 
 pub fn Game.chime(edit self, edit tx: Tx) {
@@ -116,7 +119,21 @@ pub fn Game.chime(edit self, edit tx: Tx) {
     for line in prose.chime_news(@world.versions[title]) { @tell_all(edit tx, residents, line) }
   }
 
-  @world.chime()
+  mergers = @world.chime()
+  @announce(edit tx, mergers)
+}
+
+fn Game.announce(edit self, edit tx: Tx, mergers: [Merger]) {
+  for merger in mergers {
+    residents = @world.residents(merger.into)
+    others = @outboxes.keys().filter(name => @world.home_of(name) != merger.into)
+    @tell_all(edit tx, residents, prose.reunion(merger, residents))
+    @tell_all(edit tx, others, prose.distant_reunion(merger))
+  }
+
+  if not mergers.is_empty() and @world.is_whole() {
+    @tell_all(edit tx, @outboxes.keys(), prose.whole_again)
+  }
 }
 
 pub fn Game.tell(edit self, edit tx: Tx, name: Str, text: Str) {

@@ -39,6 +39,14 @@ fn join(players: [Str]) {
   for player in players { _ = receive(player) }
 }
 
+// With this seed, Ann lands in Tails Town with an open sluice, and Bob in Heads Town with a lit
+// oven.
+fn divide_ann_and_bob() {
+  join(["ann", "bob"])
+  expect send("ann", "toss").contains("You are in Tails Town, where the sluice is open.")
+  expect receive("bob").contains("You are in Heads Town, where the oven is lit.")
+}
+
 test "players meet, talk and leave" {
   with_server(() => {
     join(["ann"])
@@ -138,6 +146,47 @@ test "of players who ask for a toss at once, only as many as the limit allows ge
     join(players)
     replies = simulate(only: [], () => tasks.map(players, player => send(player, "toss")))
     expect replies.count(reply => reply.contains("until some villages merge")) == 3
+  })
+}
+
+test "players who make their villages match are brought together" {
+  with_server(() => {
+    divide_ann_and_bob()
+    expect not send("ann", "go bakery\nlight oven").contains("***")
+    reunion = """
+      *** Heads Town and Tails Town match, and become one. Here now: Ann, Bob.
+      *** The village is whole again! The mayor looks thoughtfully at the coin.
+
+      """
+    expect send("bob", "go mill\nopen sluice").ends_with(reunion)
+    expect receive("ann") == reunion
+    expect send("ann", "go mill").contains("With you: Bob.")
+  })
+}
+
+test "villages that players undo merge once their consequences have run out" {
+  with_server(() => {
+    divide_ann_and_bob()
+    _ = send("ann", "go mill\nshut sluice")
+    _ = send("bob", "go bakery\ndouse oven")
+    wait_chimes(12)
+    _ = send("bob", "go square\ngather bees")
+    expect not send("ann", "go garden\nplant cabbages\nlead goat to meadow").contains("***")
+
+    // The goat got at the new cabbages before it was led away.
+    wait_chimes(4)
+    expect send("ann", "go garden\nplant cabbages").contains("The village is whole again!")
+  })
+}
+
+test "players who finish the match at the same moment merge once" {
+  with_server(() => {
+    divide_ann_and_bob()
+    moves = [("ann", "go bakery\nlight oven"), ("bob", "go mill\nopen sluice")]
+    replies = simulate(only: [], () => tasks.map(moves, ((player, lines)) => send(player, lines)))
+    for at, (player, _) in moves {
+      expect (replies[at] + receive(player)).count("Here now: Ann, Bob.") == 1
+    }
   })
 }
 

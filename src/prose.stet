@@ -1,7 +1,7 @@
 // What players read. Each text leaves out its last line ending.
 import ./lore { Consequence, Question }
 import ./village { Obstacle, Village }
-import ./world { Division, Title, World }
+import ./world { Division, Merger, Title, World }
 
 pub const greeting = """
   HEADS TOWN, TAILS TOWN
@@ -73,6 +73,16 @@ pub fn toss_news(before: Village, question: Question, home: Title) -> Text {
 pub fn distant_toss(title: Title, division: Division) -> Text {
   "A coin rings down the well: {town(title)} divides into {town(division.heads)} and {town(division.tails)}."
 }
+
+pub fn reunion(merger: Merger, residents: [Text]) -> Text {
+  "*** {town(merger.gone)} and {town(merger.into)} match, and become one. Here now: {residents.join(", ")}."
+}
+
+pub fn distant_reunion(merger: Merger) -> Text {
+  "A cheer comes up the well: {town(merger.gone)} has merged into {town(merger.into)}."
+}
+
+pub const whole_again = "*** The village is whole again! The mayor looks thoughtfully at the coin."
 
 pub fn refusal(obstacle: Obstacle) -> Text {
   match obstacle {

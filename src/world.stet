@@ -47,23 +47,52 @@ pub fn World.leave(edit self, name: Str) { @players.swap_remove(name) }
 
 pub fn World.walk(edit self, name: Str, place: Place) { @players[name].place = place }
 
+// A version has come to match another, and its players have moved there.
+pub data Merger { gone: Title, into: Title }
+
 // The player ends up wherever the thing does, as when they carry the ladder.
-pub fn World.act(edit self, name: Str, action: Action) fails Obstacle {
+pub fn World.act(edit self, name: Str, action: Action) -> Merger? fails Obstacle {
   Player { home, place } = @players[name]
   before = @versions[home]
   if before.obstacle(action, place) is some(obstacle) { fail obstacle }
-  @versions[home] = before.after(action.makes)
   @players[name].place = action.makes.place
+
+  @versions.swap_remove(home)
+  into = add_or_merge(edit @versions, home, before.after(action.makes))
+  for _, edit player in @players {
+    if player.home == home { player.home = into }
+  }
+
+  if into == home { none } else { Merger { gone: home, into } }
 }
 
-pub fn World.chime(edit self) {
-  for title in @versions.keys() { @versions[title] = @versions[title].after_chime() }
+// Every village moves on before any two are compared.
+pub fn World.chime(edit self) -> List<Merger> {
+  var next = Map<Title, Village>(), new_homes = Map<Title, Title>()
+  for title, village in @versions {
+    new_homes[title] = add_or_merge(edit next, title, village.after_chime())
+  }
+
+  @versions = next
+  for _, edit player in @players { player.home = new_homes[player.home] }
+  new_homes.filter_map((gone, into) => if gone != into { Merger { gone, into } } else { none })
+}
+
+// Adds a village under `title`, unless one that matches it is there already. Returns the title
+// that it can now be found under. Every changed village comes through here.
+fn add_or_merge(edit versions: Map<Title, Village>, title: Title, village: Village) -> Title {
+  for other, candidate in versions {
+    if candidate == village { return other }
+  }
+
+  versions[title] = village
+  title
 }
 
 pub data TossesPaused {}
 
-// The names that a toss gave to its outcomes.
-pub data Division { heads: Title, tails: Title }
+// The names that a toss gave to its outcomes. An outcome merges at once if it matches a version.
+pub data Division { heads: Title, tails: Title, mergers: List<Merger> }
 
 // Replaces a version with both outcomes of a toss. Those of its players who are in `to_heads` carry
 // on in one, and the rest in the other.
@@ -76,16 +105,16 @@ pub fn World.toss(edit self, title: Title, question: Question, to_heads: Set<Tex
   number = free_number(@versions)
   heads = Title { side: :heads, number }
   tails = Title { side: :tails, number }
-  @versions[heads] = before.after(question.heads)
-  @versions[tails] = before.after(question.tails)
-  for name in @players.keys() {
-    edit player = @players[name]
+  heads_home = add_or_merge(edit @versions, heads, before.after(question.heads))
+  tails_home = add_or_merge(edit @versions, tails, before.after(question.tails))
+  for name, edit player in @players {
     if player.home == title {
-      player.home = if to_heads.has(name) { heads } else { tails }
+      player.home = if to_heads.has(name) { heads_home } else { tails_home }
     }
   }
 
-  Division { heads, tails }
+  moves = [Merger { gone: heads, into: heads_home }, Merger { gone: tails, into: tails_home }]
+  Division { heads, tails, mergers: moves.filter(move => move.gone != move.into) }
 }
 
 // Numbers are used again, so that names stay short in a long game.
