@@ -3,7 +3,16 @@ import ./lore { Action, Place }
 
 pub const max_name_size = 16
 
-pub type Command = help | almanac | look | go(Place) | act(Action) | toss | say(Text) | quit
+pub type Command =
+  | help
+  | almanac
+  | look
+  | differences
+  | go(Place)
+  | act(Action)
+  | toss
+  | say(Text)
+  | quit
 
 pub table Mistake | advice: Str {
   unprintable     | "Please use plain text."
@@ -40,6 +49,7 @@ pub fn parse(line: [u8]) -> Command fails Mistake {
   match words {
     ["help"] => :help
     ["almanac"] => :almanac
+    ["differences"] => :differences
     ["look"] => :look
     ["go", place] => :go(Place.from_name(place) else fail Mistake.no_place)
     ["go", ..] => fail Mistake.no_place
@@ -65,6 +75,7 @@ fn usual_word(word: Str) -> Str {
     "close" => "shut"
     "lead" | "move" | "take" => "carry"
     "walk" => "go"
+    "d" | "diff" | "compare" => "differences"
     "l" => "look"
     else => word
   }

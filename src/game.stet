@@ -49,6 +49,7 @@ pub fn Game.run(edit self, edit tx: Tx, name: Str, order: Command) {
     :help => @tell(edit tx, name, prose.help)
     :almanac => @tell(edit tx, name, prose.almanac())
     :look => @tell(edit tx, name, prose.surroundings(@world, name))
+    :differences => @tell(edit tx, name, prose.differences(@world, name))
     :go(place) => {
       @world.walk(name, place)
       @tell(edit tx, name, prose.surroundings(@world, name))
@@ -76,6 +77,7 @@ fn Game.act(edit self, edit tx: Tx, name: Str, action: Action) {
   @tell_all(edit tx, witnesses, "{name} {action.deed}.")
   for line in prose.omens(before, @world.village_of(name)) { @tell_all(edit tx, witnesses, line) }
   if merger is some(merged) { @announce(edit tx, [merged]) }
+  if not @world.is_whole() { @tell(edit tx, name, prose.progress(@world, name)) }
 }
 
 fn Game.ask_for_toss(edit self, edit tx: Tx, name: Str) {

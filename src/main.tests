@@ -149,6 +149,21 @@ test "of players who ask for a toss at once, only as many as the limit allows ge
   })
 }
 
+test "the server lists the differences that remain" {
+  with_server(() => {
+    divide_ann_and_bob()
+    wait_chimes(1)
+    expect send("bob", "go mill\nopen sluice").ends_with("  Differences left: 3 from Tails Town.\n")
+    expect send("ann", "differences") == """
+      3 differences from Heads Town (Bob):
+        Here the oven is cold. There the oven is lit.
+        The meadow will flood: here in 2 chimes, there in 3 chimes.
+        The bees will swarm to the square: here not pending, there in 2 chimes.
+
+      """
+  })
+}
+
 test "players who make their villages match are brought together" {
   with_server(() => {
     divide_ann_and_bob()
@@ -161,6 +176,7 @@ test "players who make their villages match are brought together" {
     expect send("bob", "go mill\nopen sluice").ends_with(reunion)
     expect receive("ann") == reunion
     expect send("ann", "go mill").contains("With you: Bob.")
+    expect send("ann", "diff") == "There is only one village, and it agrees with itself.\n"
   })
 }
 

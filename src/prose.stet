@@ -13,6 +13,7 @@ pub const greeting = """
 pub const help = """
   look           see what's around you, and what you can do there
   go PLACE       walk to the square, mill, meadow, garden, orchard or bakery
+  differences    list what keeps your village apart from each of the others (or: diff)
   say MESSAGE    speak to your own village
   toss           in the square, ask the mayor to settle something
   almanac        read what leads to what
@@ -54,6 +55,57 @@ pub fn surroundings(world: World, name: Str) -> Text {
   actions = village.actions_at(player.place).map(action => action.words)
   if not actions.is_empty() { lines.push("  You could: {actions.join(", ")}") }
   lines.join("\n")
+}
+
+pub fn differences(world: World, name: Str) -> Text {
+  if world.is_whole() {
+    return "There is only one village, and it agrees with itself."
+  }
+
+  here = world.village_of(name)
+  var lines = List<Text>()
+  for title in other_towns(world, name) {
+    there = world.versions[title]
+    found = here.differences(there)
+    count = found.count().with_noun("difference", "differences")
+    lines.push("{count} from {town(title)} ({population(world, title)}):")
+    for thing in found.things {
+      lines.push("  Here {here.state_of(thing).text}. There {there.state_of(thing).text}.")
+    }
+
+    for consequence in found.consequences {
+      timing = "here {due(here, consequence)}, there {due(there, consequence)}"
+      lines.push("  {capitalized(promise(consequence))}: {timing}.")
+    }
+  }
+
+  lines.join("\n")
+}
+
+// Returns a line that says how far this player's village is from each of the others.
+pub fn progress(world: World, name: Str) -> Text {
+  here = world.village_of(name)
+  counts = other_towns(world, name)
+    .map(title => "{here.differences(world.versions[title]).count()} from {town(title)}")
+  "  Differences left: {counts.join(", ")}."
+}
+
+fn other_towns(world: World, name: Str) -> List<Title> {
+  towns(world).filter(title => title != world.home_of(name))
+}
+
+fn towns(world: World) -> List<Title> {
+  world.versions.keys().sorted_by(title => (title.number, title.side is :tails))
+}
+
+fn population(world: World, title: Title) -> Text {
+  residents = world.residents(title)
+  if residents.is_empty() { "no players" } else { residents.join(", ") }
+}
+
+fn due(village: Village, consequence: Consequence) -> Text {
+  countdown = village.countdown(consequence)
+  if countdown == 0 { "not pending" } else { "in {chimes(countdown)}" }
 }
 
 // Tells of a toss in `before`, for a player who lands in `home`.

@@ -79,3 +79,15 @@ pub fn Village.obstacle(self, action: Action, place: Place) -> Obstacle? {
 pub fn Village.actions_at(self, place: Place) -> List<Action> {
   Action.all.filter(action => @obstacle(action, place) is none)
 }
+
+// All that keeps two villages apart.
+pub data Differences { things: List<Thing>, consequences: List<Consequence> }
+
+pub fn Differences.count(self) -> Int { @things.size + @consequences.size }
+
+pub fn Village.differences(self, other: Village) -> Differences {
+  Differences {
+    things: Thing.all.filter(thing => @state_of(thing) != other.state_of(thing)),
+    consequences: Consequence.all.filter(it => @countdown(it) != other.countdown(it)),
+  }
+}

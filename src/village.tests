@@ -115,3 +115,11 @@ test "one player can turn any village at rest into any other" {
   expect reachable(forward) == resting
   expect reachable(backward) == resting
 }
+
+test "differences name both the things and what's pending" {
+  opened = Village().after(:sluice_open)
+  expect opened.differences(Village()) == Differences { things: [:sluice], consequences: [:flood] }
+  expect opened.differences(opened.after_chime())
+    == Differences { things: [], consequences: [:flood] }
+  expect opened.differences(opened).count() == 0
+}
