@@ -12,12 +12,14 @@ pub type Command =
   | act(Action)
   | toss
   | say(Text)
+  | wish(Text)
+  | who
   | quit
 
 pub table Mistake | advice: Str {
   unprintable     | "Please use plain text."
   unknown         | "Nobody here knows how to do that. Try: look, or help"
-  no_message      | "Add your message, as in: say hello"
+  no_message      | "Put your message after that word."
   no_place        | "You can go to the square, mill, meadow, garden, orchard or bakery."
 }
 
@@ -39,7 +41,9 @@ pub fn parse(line: [u8]) -> Command fails Mistake {
   if text.char_list().any(char => char.is_unsafe_to_print()) { fail Mistake.unprintable }
 
   lower = text.lower_ascii()
-  if lower.words().first() == "say" { return :say(message_in(text)) }
+  verb = lower.words().first()
+  if verb == "say" { return :say(message_in(text)) }
+  if verb == "wish" { return :wish(message_in(text)) }
 
   words = key_words(lower)
   if Action.all.first_where(action => key_words(action.words) == words) is some(action) {
@@ -54,6 +58,7 @@ pub fn parse(line: [u8]) -> Command fails Mistake {
     ["go", place] => :go(Place.from_name(place) else fail Mistake.no_place)
     ["go", ..] => fail Mistake.no_place
     ["toss"] | ["toss", "coin"] => :toss
+    ["who"] => :who
     ["quit"] => :quit
     else => fail Mistake.unknown
   }

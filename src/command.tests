@@ -6,6 +6,7 @@ test "a name is 1 to 16 letters" {
 }
 
 expect parse("  SAY  Hello,  Bob ") == :say("Hello,  Bob")
+expect parse("wish The sluice is open") == :wish("The sluice is open")
 expect parse("say ") fails :no_message
 expect parse("say a\rBob says: b") fails :unprintable
 expect parse([0xff]) fails :unprintable

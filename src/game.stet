@@ -7,7 +7,7 @@ import ./command { Command }
 import ./lore { Action }
 import ./mayor
 import ./prose
-import ./world { Merger, Title, VersionLimit, World }
+import ./world { Merger, Player, Title, VersionLimit, World }
 
 const max_outbox_size = 128 << 10  // A player who falls further behind than this is disconnected.
 const output_added = tasks.Notify.new()
@@ -57,6 +57,8 @@ pub fn Game.run(edit self, edit tx: Tx, name: Str, order: Command) {
     :act(action) => @act(edit tx, name, action)
     :toss => @ask_for_toss(edit tx, name)
     :say(message) => @tell_all(edit tx, @neighbors(name), "{name} says: {message}")
+    :wish(message) => @wish(edit tx, name, message)
+    :who => @tell(edit tx, name, prose.census(@world))
     :quit => {
       @tell(edit tx, name, "Goodbye.")
       @outboxes.at_to_edit(name).is_last = true
@@ -78,6 +80,16 @@ fn Game.act(edit self, edit tx: Tx, name: Str, action: Action) {
   for line in prose.omens(before, @world.village_of(name)) { @tell_all(edit tx, witnesses, line) }
   if merger is some(merged) { @announce(edit tx, [merged]) }
   if not @world.is_whole() { @tell(edit tx, name, prose.progress(@world, name)) }
+}
+
+fn Game.wish(edit self, edit tx: Tx, name: Str, message: Str) {
+  Player { home, place } = @world.players[name]
+  if place != :square {
+    return @tell(edit tx, name, "The well is in the square. Try: go square")
+  }
+
+  line = "{name} calls through the well from {prose.town_in(@world, home)}: {message}"
+  @tell_all(edit tx, @outboxes.keys(), line)
 }
 
 fn Game.ask_for_toss(edit self, edit tx: Tx, name: Str) {

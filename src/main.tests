@@ -149,6 +149,28 @@ test "of players who ask for a toss at once, only as many as the limit allows ge
   })
 }
 
+test "a wish at the well reaches every version, wherever its players stand" {
+  with_server(() => {
+    divide_ann_and_bob()
+    _ = send("bob", "go mill")
+    expect send("bob", "wish Hello?") == "The well is in the square. Try: go square\n"
+    heard = "Ann calls through the well from Tails Town: Open your sluice!\n"
+    expect send("ann", "wish Open your sluice!") == heard
+    expect receive("bob") == heard
+  })
+}
+
+test "a version carries on when its last player leaves, and a newcomer moves in" {
+  with_server(() => {
+    divide_ann_and_bob()
+    expect send("bob", "who") == "Heads Town: Bob\nTails Town: Ann\n"
+    _ = send("ann", "quit")
+    expect send("bob", "who") == "Ann leaves Tails Town.\nHeads Town: Bob\nTails Town: no players\n"
+    wait_chimes(3)
+    expect send("cy", "cy\ngo meadow").contains("The meadow is flooded.")
+  })
+}
+
 test "the server lists the differences that remain" {
   with_server(() => {
     divide_ann_and_bob()

@@ -15,6 +15,8 @@ pub const help = """
   go PLACE       walk to the square, mill, meadow, garden, orchard or bakery
   differences    list what keeps your village apart from each of the others (or: diff)
   say MESSAGE    speak to your own village
+  wish MESSAGE   in the square, speak down the well to every version
+  who            list the versions, and who lives in each
   toss           in the square, ask the mayor to settle something
   almanac        read what leads to what
   quit           leave the game
@@ -88,6 +90,12 @@ pub fn progress(world: World, name: Str) -> Text {
   counts = other_towns(world, name)
     .map(title => "{here.differences(world.versions[title]).count()} from {town(title)}")
   "  Differences left: {counts.join(", ")}."
+}
+
+pub fn census(world: World) -> Text {
+  towns(world)
+    .map(title => "{capitalized(town_in(world, title))}: {population(world, title)}")
+    .join("\n")
 }
 
 fn other_towns(world: World, name: Str) -> List<Title> {
