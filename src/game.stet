@@ -5,7 +5,7 @@ import shared_state { SharedState, Table, Tx, Visitor }
 import tasks
 import ./command { Command }
 import ./lore { Action }
-import ./mayor
+import ./mayor { Mayor }
 import ./prose
 import ./world { Merger, Player, Title, VersionLimit, World }
 
@@ -17,7 +17,12 @@ pub shared port Shared = SharedState<Game>
 // What a player has yet to be sent. If `is_last` is set, their connection ends after that.
 pub data Outbox { text: Text = "", is_last: Bool = false }
 
-pub type Game { world: World, luck: Rng, outboxes: Table<Text, Outbox> = Table() }
+pub type Game {
+  world: World,
+  mayor: Mayor = Mayor(),
+  luck: Rng,
+  outboxes: Table<Text, Outbox> = Table(),
+}
 
 fn Game.visit_tables(edit self, edit visitor: Visitor) { @outboxes.visit(edit visitor) }
 
@@ -78,7 +83,7 @@ fn Game.act(edit self, edit tx: Tx, name: Str, action: Action) {
 
   @tell_all(edit tx, witnesses, "{name} {action.deed}.")
   for line in prose.omens(before, @world.village_of(name)) { @tell_all(edit tx, witnesses, line) }
-  if merger is some(merged) { @announce(edit tx, [merged]) }
+  if merger is some(merged) { @celebrate(edit tx, [merged]) }
   if not @world.is_whole() { @tell(edit tx, name, prose.progress(@world, name)) }
 }
 
@@ -112,6 +117,7 @@ fn Game.toss(edit self, edit tx: Tx, title: Title) {
   question = mayor.pick_question(edit @luck, before)
   to_heads = mayor.pick_heads(edit @luck, residents)
   division = @world.toss(title, question, to_heads)
+  @mayor.start_waiting()
 
   for name in @outboxes.keys() {
     side = if to_heads.has(name) { division.heads } else { division.tails }
@@ -124,7 +130,7 @@ fn Game.toss(edit self, edit tx: Tx, title: Title) {
     @tell(edit tx, name, news)
   }
 
-  @announce(edit tx, division.mergers)
+  @celebrate(edit tx, division.mergers)
 }
 
 pub fn Game.chime(edit self, edit tx: Tx) {
@@ -134,10 +140,17 @@ pub fn Game.chime(edit self, edit tx: Tx) {
   }
 
   mergers = @world.chime()
-  @announce(edit tx, mergers)
+  @celebrate(edit tx, mergers)
+
+  if @mayor.hear_chime(@world) {
+    title = mayor.pick_version(edit @luck, @world)
+    @toss(edit tx, title) catch _ { panic("a toss is never due at the limit") }
+  }
 }
 
-fn Game.announce(edit self, edit tx: Tx, mergers: [Merger]) {
+fn Game.celebrate(edit self, edit tx: Tx, mergers: [Merger]) {
+  if mergers.is_empty() { return }
+  @mayor.start_waiting()
   for merger in mergers {
     residents = @world.residents(merger.into)
     others = @outboxes.keys().filter(name => @world.home_of(name) != merger.into)
@@ -145,9 +158,7 @@ fn Game.announce(edit self, edit tx: Tx, mergers: [Merger]) {
     @tell_all(edit tx, others, prose.distant_reunion(merger))
   }
 
-  if not mergers.is_empty() and @world.is_whole() {
-    @tell_all(edit tx, @outboxes.keys(), prose.whole_again)
-  }
+  if @world.is_whole() { @tell_all(edit tx, @outboxes.keys(), prose.whole_again) }
 }
 
 pub fn Game.tell(edit self, edit tx: Tx, name: Str, text: Str) {

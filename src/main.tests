@@ -228,6 +228,26 @@ test "players who finish the match at the same moment merge once" {
   })
 }
 
+test "the mayor tosses unasked, less often in a divided village, and pauses at the limit" {
+  with_server(max_versions: 3, () => {
+    wait_chimes(10)
+    join(["ann"])
+    wait_chimes(5)
+    expect send("ann", "who") == "The village: Ann\n"
+    wait_chimes(1)
+    expect receive("ann").contains("tosses the coin")
+
+    for _ in 0..47 { wait_chimes(1) }
+    expect not receive("ann").contains("tosses the coin")
+    wait_chimes(1)
+    expect receive("ann").contains("tosses the coin")
+
+    for _ in 0..100 { wait_chimes(1) }
+    expect not receive("ann").contains("tosses the coin")
+    expect send("ann", "who").lines().size == 3
+  })
+}
+
 test "a name has to be valid and free, and a dropped connection frees it" {
   with_server(() => {
     join(["ann"])

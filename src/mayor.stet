@@ -1,7 +1,40 @@
-// The mayor's choices: what to toss for, and who lands on which side.
+// The mayor's choices: when to toss, what to toss for, and who lands on which side.
 import random { Rng }
 import ./lore { Question }
 import ./village { Village }
+import ./world { Title, World }
+
+// How many chimes the mayor waits before a toss that nobody asked for. The longer wait leaves time
+// to undo the last toss.
+const patience_when_whole = 6
+const patience_when_divided = 48
+
+pub type Mayor { chimes_waited: Int = 0 }
+
+pub fn Mayor.new() -> Mayor { Mayor {} }
+
+// The wait begins again at each toss and each merge.
+pub fn Mayor.start_waiting(edit self) { @chimes_waited = 0 }
+
+// Counts a chime, and returns whether it's time for a toss. Time doesn't count while tosses are
+// paused, or while nobody is playing.
+pub fn Mayor.hear_chime(edit self, world: World) -> Bool {
+  if world.is_at_limit() or world.players.is_empty() {
+    @start_waiting()
+    return false
+  }
+
+  @chimes_waited += 1
+  @chimes_waited >= if world.is_whole() { patience_when_whole } else { patience_when_divided }
+}
+
+// Returns the version of a player who is chosen at random, so a crowd is the likeliest to be
+// parted.
+pub fn pick_version(edit luck: Rng, world: World) -> Title {
+  world.home_of(
+    luck.choice(world.players.keys()) else panic("a toss is only due while someone plays")
+  )
+}
 
 // Returns a question whose two answers would leave this village in different states.
 pub fn pick_question(edit luck: Rng, village: Village) -> Question {
