@@ -2,20 +2,14 @@
 // change runs on a draft, so if it fails or panics, the game stays as it was.
 import random { Rng }
 import shared_state { SharedState, Table, Tx, Visitor }
-import tasks
 import ./command { Command }
 import ./lore { Action }
 import ./mayor { Mayor }
+import ./outbox { Outbox, Output }
 import ./prose
 import ./world { Merger, Player, Title, VersionLimit, World }
 
-const max_outbox_size = 128 << 10  // A player who falls further behind than this is disconnected.
-const output_added = tasks.Notify.new()
-
 pub shared port Shared = SharedState<Game>
-
-// What a player has yet to be sent. If `is_last` is set, their connection ends after that.
-pub data Outbox { text: Text = "", is_last: Bool = false }
 
 pub type Game {
   world: World,
@@ -24,7 +18,9 @@ pub type Game {
   outboxes: Table<Text, Outbox> = Table(),
 }
 
-fn Game.visit_tables(edit self, edit visitor: Visitor) { @outboxes.visit(edit visitor) }
+fn Game.visit_tables(edit self, edit visitor: Visitor) {
+  @outboxes.visit_with_rows(edit visitor, Outbox.visit_tables)
+}
 
 pub fn new(max_versions: VersionLimit, seed: i128) -> SharedState<Game> {
   shared_state.new(Game { world: World(max_versions), luck: random.new(seed) }, Game.visit_tables)
@@ -33,7 +29,7 @@ pub fn new(max_versions: VersionLimit, seed: i128) -> SharedState<Game> {
 // Returns false if the name is taken.
 pub fn Game.join(edit self, edit tx: Tx, name: Str) -> Bool {
   if not @world.join(name) { return false }
-  @outboxes.put(name, Outbox {})
+  @outboxes.put(name, Outbox())
   @tell(edit tx, name, "Welcome, {name}. Type help to see what you can do.")
   @tell(edit tx, name, prose.surroundings(@world, name))
 
@@ -66,7 +62,7 @@ pub fn Game.run(edit self, edit tx: Tx, name: Str, order: Command) {
     :who => @tell(edit tx, name, prose.census(@world))
     :quit => {
       @tell(edit tx, name, "Goodbye.")
-      @outboxes.at_to_edit(name).is_last = true
+      @outboxes.at_to_edit(name).close()
     }
   }
 }
@@ -162,23 +158,14 @@ fn Game.celebrate(edit self, edit tx: Tx, mergers: [Merger]) {
 }
 
 pub fn Game.tell(edit self, edit tx: Tx, name: Str, text: Str) {
-  edit outbox = @outboxes.at_to_edit(name)
-  if outbox.is_last { return }
-  outbox.is_last = outbox.text.size + text.size >= max_outbox_size
-  outbox.text.add(if outbox.is_last { "You fell too far behind." } else { text })
-  outbox.text.add("\n")
-  tx.wake_all(output_for(name))
+  @outboxes.at_to_edit(name).add(text)
+  tx.wake_all(outbox.filled(name))
 }
 
 fn Game.tell_all(edit self, edit tx: Tx, names: [Text], text: Str) {
   for name in names { @tell(edit tx, name, text) }
 }
 
-// This is woken whenever the player is told something.
-pub fn output_for(name: Str) -> tasks.Notify { output_added.derive_from_text(name) }
+pub fn Game.has_output(self, name: Str) -> Bool { not @outboxes.at(name).is_empty() }
 
-pub fn Game.has_output(self, name: Str) -> Bool { @outboxes.at(name).text != "" }
-
-pub fn Game.take_output(edit self, name: Str) -> Outbox {
-  replace(edit @outboxes.at_to_edit(name), Outbox {})
-}
+pub fn Game.take_output(edit self, name: Str) -> Output { @outboxes.at_to_edit(name).take_all() }

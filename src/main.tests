@@ -280,6 +280,35 @@ test "a mistake gets advice, and an overlong line ends the connection" {
   })
 }
 
+test "a flood of commands is slowed to five a second, and none is lost" {
+  with_server(() => {
+    join(["ann", "bob"])
+    wait(4s)
+    _ = send("ann", "say hi\n".repeat(100))
+    wait(10s)
+    early = receive("bob").lines().size
+    expect 70 <= early <= 72
+    wait(10s)
+    expect early + receive("bob").lines().size == 100
+  })
+}
+
+test "a player who stops reading is dropped, and holds up nobody" {
+  with_server(() => {
+    join(["ann", "bob"])
+    var heard = ""
+    for _ in 0..70 {
+      heard.add(send("ann", "say {"a".repeat(500)}\n".repeat(5)))
+      wait(1s)
+    }
+
+    wait(1m)
+    heard.add(receive("ann"))
+    expect heard.count("Ann says:") == 350
+    expect heard.contains("Bob leaves the village.")
+  })
+}
+
 test "a web page can't post its way into the game" {
   with_server(() => {
     join(["ann"])

@@ -1,20 +1,25 @@
 // Handles one connection: it asks for a name, and then reads commands and sends the player's
 // outbox.
 import net
+import rate_limit { Bucket, BucketLimit }
 import shared_state
 import tasks
 import server/listener
 import ./command
 import ./game { Shared }
+import ./outbox
 import ./prose
 
 const max_line_size = 512
 const max_players = 256
 
+// Without this, one client could talk faster than the others read, and get them disconnected.
+const pace = BucketLimit { n: 5, per: 1s, burst: 20 }
+
 pub const options: listener.Options = listener.Options {
   max_connections: max_players,
   files_per_connection: 0,
-  memory_per_connection: 256 << 10,
+  memory_per_connection: 1 << 20,
   shutdown_timeout: 4s,
 }
 
@@ -29,19 +34,22 @@ pub fn handle_connection(edit connection: listener.Connection) {
   connection.send("{prose.greeting}\n")
   seat = take_seat(edit connection)
   connection.idle_timeout = forever  // A player may only listen. TCP keepalive drops a dead one.
+  var turns = Bucket.full(pace, Clock.monotonic())
   loop {
-    outbox = shared_state.change(Shared, (state, _) => state.take_output(seat.name))
-    connection.send(outbox.text)
-    if outbox.is_last { return }
+    output = shared_state.change(Shared, (state, _) => state.take_output(seat.name))
+    connection.send(output.text)
+    if output.is_last { return }
 
     connection.mark_idle()
     line = connection.read_line_or(
       max_line_size,
-      game.output_for(seat.name),
+      outbox.filled(seat.name),
       () => shared_state.read(Shared, state => state.has_output(seat.name)),
     ) else continue
 
-    if not line.trim().is_empty() { obey(seat.name, line) }
+    if line.trim().is_empty() { continue }
+    wait_for_turn(edit connection, edit turns)
+    obey(seat.name, line)
   }
 }
 
@@ -59,6 +67,15 @@ fn take_seat(edit connection: listener.Connection) -> Seat {
     }
 
     connection.send("That name is taken. What's your name?\n")
+  }
+}
+
+fn wait_for_turn(edit connection: listener.Connection, edit turns: Bucket) {
+  while turns.try_take(pace, Clock.monotonic()) is :wait(delay) {
+    connection.flush()
+    if listener.is_draining() or tasks.sleep(delay) is not :woke {
+      fail listener.EndReason.draining
+    }
   }
 }
 
