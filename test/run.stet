@@ -1,29 +1,69 @@
-// Runs the built server with real sockets. PROGRAM is its path, and PORT is a free port.
+// Runs the built server with real sockets, at its largest: every seat taken, the most versions, and
+// the longest line from everyone at once. PROGRAM is its path, and PORT is a free port.
 import exec
 import net
 import settings
+import tasks
 
-// Reads until `wanted` has arrived, and returns all that was read.
-fn read_until(client: net.Conn, wanted: Str) -> Text {
+const max_players = 256
+const max_versions = 16
+
+// Reads until `wanted` has arrived this many times, and returns all that was read.
+fn read_until(client: net.Conn, wanted: Str, times: Int = 1) -> Text {
   var text = ""
-  while not text.contains(wanted) {
+  while text.count(wanted) < times {
     text.add((client.next() else panic("the server hung up before: {wanted}")).utf8_lossy())
   }
 
   text
 }
 
+// Returns what arrives up to the end of the reply, which is marked by the advice for a bad command.
+fn ask(client: net.Conn, line: Str) -> Text {
+  client.add("{line}\r\ndance\r\n".bytes)
+  read_until(client, "Nobody here knows how to do that.")
+}
+
+fn name_for(seat: Int) -> Text {
+  letters = "abcdefghijklmnop"
+  "villagernumber{letters[seat / 16..][..1]}{letters[seat % 16..][..1]}"
+}
+
 fn main() {
   program = Env.get("PROGRAM") else panic("PROGRAM isn't set")
   port = settings.port("PORT") else panic("PORT isn't set")
-  command = exec.any_program(program, ["--listen", "127.0.0.1:{port}"])
+  command = exec.any_program(program, [
+    "--listen",
+    "127.0.0.1:{port}",
+    "--max-versions",
+    "{max_versions}",
+    "--chime",
+    "1h",
+    "--seed",
+    "1",
+  ])
   :started(server) = exec.start(command, exec.Start { output: :pipe, error: :inherit })
     else panic("the server didn't start")
   if Exec.stream(server, :output)?.next() is none { panic("the server didn't start") }
 
-  client = net.connect("127.0.0.1", port)
-  client.add("ann\r\nsay hello\r\n".bytes)
-  _ = read_until(client, "Ann says: hello\n")
+  var clients = List<net.Conn>()
+  for seat in 0..max_players {
+    client = net.connect("127.0.0.1", port)
+    _ = ask(client, name_for(seat))
+    clients.push(client)
+  }
+
+  _ = read_until(net.connect("127.0.0.1", port), "The village is full.")
+
+  for client in clients { _ = ask(client, "toss") }
+  if ask(clients[0], "who").count("Villagernumber") < max_players { panic("a player is missing") }
+  if ask(clients[0], "differences").count(" from ") != max_versions - 1 {
+    panic("there aren't {max_versions} versions")
+  }
+
+  message = "w".repeat(507)
+  for client in clients { client.add("wish {message}\n".bytes) }
+  _ = tasks.map(clients, client => read_until(client, message, max_players).size)
 
   if exec.stop(server, :term, 10s) is not :exited(0) { panic("the server didn't stop cleanly") }
 }
