@@ -108,6 +108,7 @@ fn Game.ask_for_toss(edit self, edit tx: Tx, name: Str) {
 }
 
 fn Game.toss(edit self, edit tx: Tx, title: Title) {
+  was_whole = @world.is_whole()
   before = @world.versions[title]
   residents = @world.residents(title)
   question = mayor.pick_question(edit @luck, before)
@@ -124,6 +125,7 @@ fn Game.toss(edit self, edit tx: Tx, title: Title) {
     }
 
     @tell(edit tx, name, news)
+    if was_whole { @tell(edit tx, name, prose.first_steps) }
   }
 
   @celebrate(edit tx, division.mergers)

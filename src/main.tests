@@ -122,6 +122,7 @@ test "a toss parts the players, who then see and hear only their own version" {
       "Will the fair have a baking contest, or a duck race?" asks the mayor, and tosses the coin. The village divides.
       Tails! You are in Tails Town, where the sluice is open.
         Water races down the ditch: the meadow will flood in 3 chimes.
+      To become one again, make the villages match. Try: differences, or wish MESSAGE
 
       """
     expect receive("bob").contains("Heads! You are in Heads Town, where the oven is lit.\n")

@@ -36,11 +36,15 @@ pub fn pick_version(edit luck: Rng, world: World) -> Title {
   )
 }
 
-// Returns a question whose two answers would leave this village in different states.
+// Returns a question whose two answers would leave this village in different states. It's more
+// fun if each of them changes something, so those questions come first.
 pub fn pick_question(edit luck: Rng, village: Village) -> Question {
   open =
     Question.all.filter(question => village.after(question.heads) != village.after(question.tails))
-  luck.choice(open) else panic("the sluice can always be open or shut")
+  lively =
+    open.filter(question => not village.has(question.heads) and not village.has(question.tails))
+  luck.choice(if lively.is_empty() { open } else { lively })
+    else panic("the sluice can always be open or shut")
 }
 
 // Returns the players who go with heads. That's half of them, and the coin decides an odd one.

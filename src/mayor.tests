@@ -19,3 +19,10 @@ test "a lone player may land on either side" {
   var luck = random.new(1)
   expect Set.of(List.filled_by(20, _ => pick_heads(edit luck, ["Ann"]).size)) == Set.of([0, 1])
 }
+
+test "a toss gives both sides something new, when it can" (seed: Int) {
+  var luck = random.new(seed)
+  village = Village().after(:oven_lit)
+  question = pick_question(edit luck, village)
+  expect not village.has(question.heads) and not village.has(question.tails)
+}

@@ -130,6 +130,9 @@ pub fn toss_news(before: Village, question: Question, home: Title) -> Text {
   (lines + omens(before, before.after(fact))).join("\n")
 }
 
+pub const first_steps =
+  "To become one again, make the villages match. Try: differences, or wish MESSAGE"
+
 pub fn distant_toss(title: Title, division: Division) -> Text {
   "A coin rings down the well: {town(title)} divides into {town(division.heads)} and {town(division.tails)}."
 }
