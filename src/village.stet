@@ -86,6 +86,17 @@ pub data Differences { things: List<Thing>, consequences: List<Consequence> }
 pub fn Differences.count(self) -> Int { @things.size + @consequences.size }
 
 pub fn Village.differences(self, other: Village) -> Differences {
+  claim every thing: Thing {
+    result.things.has(thing) == (@state_of(thing) != other.state_of(thing))
+  }
+
+  claim every it: Consequence {
+    result.consequences.has(it) == (@countdown(it) != other.countdown(it))
+  }
+
+  // Nothing but what's listed keeps two villages from merging.
+  claim (result.count() == 0) == (self == other)
+
   Differences {
     things: Thing.all.filter(thing => @state_of(thing) != other.state_of(thing)),
     consequences: Consequence.all.filter(it => @countdown(it) != other.countdown(it)),

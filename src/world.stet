@@ -15,6 +15,27 @@ pub type World {
   pub readonly versions: Map<Title, Village>,
   pub readonly players: Map<Text, Player>,
 }
+  claim 1 <= @versions.size <= @max_versions
+
+  // Each player has one home, so this says that they live in exactly one version.
+  claim every _, player in @players { @versions.has(player.home) }
+
+  // Villages that match never stay apart.
+  claim all_differ(@versions)
+
+spec fn all_differ(versions: Map<Title, Village>) -> Bool {
+  every a, one in versions {
+    every b, another in versions { a == b or one != another }
+  }
+}
+
+spec fn includes(versions: Map<Title, Village>, village: Village) -> Bool {
+  any _, candidate in versions { candidate == village }
+}
+
+spec fn same_names(before: Map<Text, Player>, after: Map<Text, Player>) -> Bool {
+  every name: Text { before.has(name) == after.has(name) }
+}
 
 pub fn World.new(max_versions: VersionLimit) -> World {
   var versions = Map<Title, Village>()
@@ -36,6 +57,12 @@ pub fn World.residents(self, title: Title) -> List<Text> {
 
 // Puts a newcomer in the version that has the fewest players. Returns false if the name is taken.
 pub fn World.join(edit self, name: Str) -> Bool {
+  claim result == not (old @players).has(name)
+  claim @players.has(name) and identical(@versions, old @versions)
+  claim every other: Text {
+    (result and other == name) or @players.get(other) == (old @players).get(other)
+  }
+
   if @players.has(name) { return false }
   home = @versions.keys().min_by(title => @players.count((_, player) => player.home == title))
     else panic("there is always a version")
@@ -43,15 +70,53 @@ pub fn World.join(edit self, name: Str) -> Bool {
   true
 }
 
-pub fn World.leave(edit self, name: Str) { @players.swap_remove(name) }
+pub fn World.leave(edit self, name: Str) {
+  claim not @players.has(name) and identical(@versions, old @versions)
+  claim every other: Text {
+    other == name or @players.get(other) == (old @players).get(other)
+  }
 
-pub fn World.walk(edit self, name: Str, place: Place) { @players[name].place = place }
+  @players.swap_remove(name)
+}
+
+pub fn World.walk(edit self, name: Str, place: Place) {
+  claim identical(@versions, old @versions)
+  claim @players.get(name) == Player { home: (old self).home_of(name), place }
+  claim every other: Text {
+    other == name or @players.get(other) == (old @players).get(other)
+  }
+
+  @players[name].place = place
+}
 
 // A version has come to match another, and its players have moved there.
 pub data Merger { gone: Title, into: Title }
 
 // The player ends up wherever the thing does, as when they carry the ladder.
 pub fn World.act(edit self, name: Str, action: Action) -> Merger? fails Obstacle {
+  require @players.has(name)
+  spec own = old @home_of(name)
+  spec was = old @village_of(name)
+  claim fails == (was.obstacle(action, (old @players)[name].place) is not none)
+  claim if fails { identical(self, old self) }
+
+  // No other version changes, and none is added.
+  claim every title: Title {
+    title == own or @versions.get(title) == (old @versions).get(title)
+  }
+
+  // The player's neighbors find just this change, even after a merge, and nobody else is touched.
+  claim same_names(old @players, @players)
+  claim if succeeds {
+    every other, player in old @players {
+      if player.home == own {
+        @village_of(other) == was.after(action.makes)
+      } else {
+        @players[other] == player
+      }
+    }
+  }
+
   Player { home, place } = @players[name]
   before = @versions[home]
   if before.obstacle(action, place) is some(obstacle) { fail obstacle }
@@ -59,34 +124,71 @@ pub fn World.act(edit self, name: Str, action: Action) -> Merger? fails Obstacle
 
   @versions.swap_remove(home)
   into = add_or_merge(edit @versions, home, before.after(action.makes))
-  for _, edit player in @players {
-    if player.home == home { player.home = into }
-  }
-
+  rehouse(edit @players, (_, from) => if from == home { into } else { from })
   if into == home { none } else { Merger { gone: home, into } }
 }
 
 // Every village moves on before any two are compared.
 pub fn World.chime(edit self) -> List<Merger> {
+  // Each village goes on by itself. No merge loses one, or puts a player in one that's different.
+  claim every _, village in old @versions { includes(@versions, village.after_chime()) }
+  claim every title, village in @versions {
+    (old @versions).get(title) is some(was) and village == was.after_chime()
+  }
+
+  claim same_names(old @players, @players)
+  claim every name, player in old @players {
+    @village_of(name) == (old @versions)[player.home].after_chime()
+  }
+
   var next = Map<Title, Village>(), new_homes = Map<Title, Title>()
   for title, village in @versions {
+    invariant all_differ(next) and next.size <= new_homes.size
+    invariant new_homes.size + _rest.size() == @versions.size
+    invariant every it: Title {
+      new_homes.has(it) == (@versions.has(it) and not _rest.has(it))
+    }
+
+    invariant every from, to in new_homes { next.get(to) == @versions[from].after_chime() }
+    invariant every it, _ in next { new_homes.get(it) == it }
+
     new_homes[title] = add_or_merge(edit next, title, village.after_chime())
   }
 
+  prove every title, village in @versions { next.get(new_homes[title]) == village.after_chime() }
   @versions = next
-  for _, edit player in @players { player.home = new_homes[player.home] }
+  rehouse(edit @players, (_, from) => new_homes[from])
   new_homes.filter_map((gone, into) => if gone != into { Merger { gone, into } } else { none })
 }
 
 // Adds a village under `title`, unless one that matches it is there already. Returns the title
 // that it can now be found under. Every changed village comes through here.
 fn add_or_merge(edit versions: Map<Title, Village>, title: Title, village: Village) -> Title {
+  proved require all_differ(versions) and not versions.has(title)
+  claim all_differ(versions)
+  claim versions.get(result) == village
+  claim result == title or (old versions).has(result)
+  claim versions.size == (old versions).size + if result == title { 1 } else { 0 }
+  claim every other: Title {
+    (other == title and result == title) or versions.get(other) == (old versions).get(other)
+  }
+
   for other, candidate in versions {
     if candidate == village { return other }
   }
 
   versions[title] = village
   title
+}
+
+// Gives each player the home that `new_home` returns for their name and their present home.
+fn rehouse(edit players: Map<Text, Player>, new_home: pure fn(Str, Title) -> Title) {
+  claim same_names(old players, players)
+  claim every name, player in old players {
+    players[name] == Player { ..player, home: new_home(name, player.home) }
+  }
+
+  for name, edit player in players { player.home = new_home(name, player.home) }
 }
 
 pub data TossesPaused {}
@@ -98,6 +200,30 @@ pub data Division { heads: Title, tails: Title, mergers: List<Merger> }
 // on in one, and the rest in the other.
 pub fn World.toss(edit self, title: Title, question: Question, to_heads: Set<Text>) -> Division
     fails TossesPaused {
+  require @versions.has(title)
+  spec if_heads = (old @versions)[title].after(question.heads)
+  spec if_tails = (old @versions)[title].after(question.tails)
+  claim fails == ((old @versions).size == @max_versions)
+  claim if fails { identical(self, old self) }
+
+  // Both outcomes carry on, and so does every other version.
+  claim if succeeds {
+    includes(@versions, if_heads) and includes(@versions, if_tails)
+  }
+
+  claim every other, village in old @versions { other == title or @versions.get(other) == village }
+
+  claim same_names(old @players, @players)
+  claim if succeeds {
+    every name, player in old @players {
+      if player.home == title {
+        @village_of(name) == if to_heads.has(name) { if_heads } else { if_tails }
+      } else {
+        @players[name] == player
+      }
+    }
+  }
+
   if @is_at_limit() { fail TossesPaused {} }
   before = @versions[title]
   @versions.swap_remove(title)
@@ -107,11 +233,9 @@ pub fn World.toss(edit self, title: Title, question: Question, to_heads: Set<Tex
   tails = Title { side: :tails, number }
   heads_home = add_or_merge(edit @versions, heads, before.after(question.heads))
   tails_home = add_or_merge(edit @versions, tails, before.after(question.tails))
-  for name, edit player in @players {
-    if player.home == title {
-      player.home = if to_heads.has(name) { heads_home } else { tails_home }
-    }
-  }
+  rehouse(edit @players, (name, from) => {
+    if from != title { from } else if to_heads.has(name) { heads_home } else { tails_home }
+  })
 
   moves = [Merger { gone: heads, into: heads_home }, Merger { gone: tails, into: tails_home }]
   Division { heads, tails, mergers: moves.filter(move => move.gone != move.into) }
@@ -119,6 +243,9 @@ pub fn World.toss(edit self, title: Title, question: Question, to_heads: Set<Tex
 
 // Numbers are used again, so that names stay short in a long game.
 fn free_number(versions: Map<Title, Village>) -> Int {
+  claim not versions.has(Title { side: :heads, number: result })
+  claim not versions.has(Title { side: :tails, number: result })
+
   var number = 1
   while versions.has(Title { side: :heads, number })
       or versions.has(Title { side: :tails, number }) {
