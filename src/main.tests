@@ -218,6 +218,20 @@ test "villages that players undo merge once their consequences have run out" {
   })
 }
 
+test "a player who is left alone can match a village that nobody lives in" {
+  with_server(() => {
+    divide_ann_and_bob()
+    _ = send("ann", "quit")
+    wait_chimes(10)
+    expect send("bob", "diff").contains("7 differences from Tails Town (no players):")
+    _ = send("bob", "go bakery\ndouse oven\ngo square\ngather bees\ngo mill\nopen sluice")
+    wait_chimes(9)
+    expect not receive("bob").contains("***")
+    wait_chimes(1)
+    expect receive("bob").contains("The village is whole again!")
+  })
+}
+
 test "players who finish the match at the same moment merge once" {
   with_server(() => {
     divide_ann_and_bob()
