@@ -16,3 +16,16 @@
 5. Both outcomes of a toss carry on. There are never more versions than the limit, and tosses pause at it.
 6. The list of differences is the truth: it has everything that keeps two villages apart, and nothing else.
 7. The game can always be won, even by one player alone.
+
+## Other rules
+- A toss divides one version, and deals its players evenly and at random. One who is alone follows the coin.
+- The mayor only asks a question whose answers would differ. An outcome that matches another version merges with it at once.
+- The mayor tosses unasked 6 chimes after the last toss or merge if the village is whole, and 48 if it's divided, in the version of a random player. That wait starts again while tosses are paused or nobody is playing. It belongs to no village, so it's never a difference.
+- The outcomes of a toss are Heads Town and Tails Town, with the lowest number that's free from the second pair on. A village that a player's action makes match another takes the other's name.
+- A version carries on when its last player leaves. A newcomer starts in the square of the version with the fewest players, and so does a player who reconnects.
+- A player has to stand where a thing is to act on it, and ends up where the thing does. Walking takes no time.
+- Everyone in a version hears its actions, consequences and `say`, and everyone hears a `wish`, wherever they stand.
+- A name is 1 to 16 ASCII letters, in any case, and is free again when its player leaves. A client that is silent for a minute before giving one is dropped, but a player may stay silent for good.
+- A line with a control character is refused. One over 512 bytes ends the connection.
+- After a burst of 20, a player's commands are slowed to 5 a second. A player is dropped if they fall 512 KB behind, or if a send to them is stuck for a minute.
+- At most 256 clients are connected at once.
