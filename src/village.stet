@@ -1,5 +1,4 @@
 // One version of the village, without its players.
-import arrays
 import ./lore { Action, Consequence, Countdown, Fact, Place, Thing, consequence_count, thing_count }
 
 // This is all that there is to a village, and it has only one form, so two villages match exactly
@@ -7,10 +6,9 @@ import ./lore { Action, Consequence, Countdown, Fact, Place, Thing, consequence_
 pub type Village { facts: [Fact; thing_count], countdowns: [Countdown; consequence_count] }
 
 pub fn Village.new() -> Village {
-  Village {
-    facts: arrays.map(Thing.all, thing => thing.at_first),
-    countdowns: [0; consequence_count],
-  }
+  var facts = [Fact.all[0]; thing_count]
+  for thing in Thing.all { facts[Int(thing)] = thing.at_first }
+  Village { facts, countdowns: [0; consequence_count] }
 }
 
 pub fn Village.state_of(self, thing: Thing) -> Fact { @facts[Int(thing)] }
