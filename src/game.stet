@@ -140,7 +140,8 @@ pub fn Game.chime(edit self, edit tx: Tx) {
   mergers = @world.chime()
   @celebrate(edit tx, mergers)
 
-  if @mayor.hear_chime(@world) {
+  // A merge has just begun the mayor's wait again, and this chime is no part of the new one.
+  if mergers.is_empty() and @mayor.hear_chime(@world) {
     title = mayor.pick_version(edit @luck, @world)
     @toss(edit tx, title) catch _ { panic("a toss is never due at the limit") }
   }

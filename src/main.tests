@@ -263,6 +263,59 @@ test "the mayor tosses unasked, less often in a divided village, and pauses at t
   })
 }
 
+// Expects the mayor to toss in this player's version at just this many chimes from now.
+fn expect_toss_in(count: Int, player: Str) {
+  for _ in 1..count { wait_chimes(1) }
+  expect not receive(player).contains("tosses the coin")
+  wait_chimes(1)
+  expect receive(player).contains("tosses the coin")
+}
+
+test "the mayor's wait starts again when an action merges two villages" {
+  with_server(() => {
+    divide_ann_and_bob()
+    _ = send("ann", "go bakery\nlight oven")
+    _ = send("bob", "go mill\ncarry ladder to bakery\ngo mill\nopen sluice")
+    wait_chimes(20)
+    expect send("bob", "go bakery\ncarry ladder to mill").contains("The village is whole again!")
+    expect_toss_in(6, "bob")
+  })
+}
+
+test "the mayor's wait starts again when a chime merges two villages" {
+  with_server(() => {
+    divide_ann_and_bob()
+    wait_chimes(1)
+    _ = send("ann", "go bakery\nlight oven")
+    _ = send("bob", "go mill\nopen sluice")
+    wait_chimes(9)
+    expect not receive("bob").contains("***")
+    wait_chimes(1)
+    expect receive("bob").contains("The village is whole again!")
+    expect_toss_in(6, "bob")
+  })
+}
+
+test "the mayor's wait starts again at a toss that a player asks for" {
+  with_server(() => {
+    join(["ann"])
+    wait_chimes(5)
+    expect send("ann", "toss").contains("tosses the coin")
+    expect_toss_in(48, "ann")
+  })
+}
+
+test "the mayor's wait starts again while nobody is playing" {
+  with_server(() => {
+    join(["ann"])
+    wait_chimes(4)
+    _ = send("ann", "quit")
+    wait_chimes(1)
+    join(["bob"])
+    expect_toss_in(6, "bob")
+  })
+}
+
 test "a name has to be valid and free, and a dropped connection frees it" {
   with_server(() => {
     join(["ann"])
