@@ -1,6 +1,6 @@
 // All the versions of the village, and who lives in which. Only this module can change them.
 import ./lore { Action, Place, Question }
-import ./village { Obstacle, Village }
+import ./village { Obstacle, Village, is_consistent }
 
 pub type VersionLimit = Int where 2 <= it <= 16
 pub type Side = heads | tails
@@ -22,6 +22,9 @@ pub type World {
 
   // Villages that match never stay apart.
   claim all_differ(@versions)
+
+  // No consequence is ever overruled by another that's due at the same chime.
+  claim every _, village in @versions { is_consistent(village) }
 
 spec fn all_differ(versions: Map<Title, Village>) -> Bool {
   every a, one in versions {
