@@ -40,6 +40,10 @@ spec fn same_names(before: Map<Text, Player>, after: Map<Text, Player>) -> Bool 
   every name: Text { before.has(name) == after.has(name) }
 }
 
+spec fn same_places(before: Map<Text, Player>, after: Map<Text, Player>) -> Bool {
+  every name, player in before { after.get(name)?.place == player.place }
+}
+
 pub fn World.new(max_versions: VersionLimit) -> World {
   var versions = Map<Title, Village>()
   versions[Title { side: :heads, number: 1 }] = Village()
@@ -62,6 +66,7 @@ pub fn World.residents(self, title: Title) -> List<Text> {
 pub fn World.join(edit self, name: Str) -> Bool {
   claim result == not (old @players).has(name)
   claim @players.has(name) and identical(@versions, old @versions)
+  claim if result { @players[name].place == :square }
   claim every other: Text {
     (result and other == name) or @players.get(other) == (old @players).get(other)
   }
@@ -83,6 +88,7 @@ pub fn World.leave(edit self, name: Str) {
 }
 
 pub fn World.walk(edit self, name: Str, place: Place) {
+  require @players.has(name)
   claim identical(@versions, old @versions)
   claim @players.get(name) == Player { home: (old self).home_of(name), place }
   claim every other: Text {
@@ -120,6 +126,26 @@ pub fn World.act(edit self, name: Str, action: Action) -> Merger? fails Obstacle
     }
   }
 
+  // Only the player who acts is anywhere new.
+  claim if succeeds {
+    every other, player in old @players {
+      @players[other].place == if other == name { action.makes.place } else { player.place }
+    }
+  }
+
+  // The version is gone exactly when a merger is reported, and that says where its players went.
+  claim if succeeds {
+    if result is some(merger) {
+      merger == Merger { gone: own, into: @home_of(name) } and not @versions.has(own)
+    } else {
+      @home_of(name) == own
+    }
+  }
+
+  claim if succeeds {
+    @versions.size == (old @versions).size - if result is none { 0 } else { 1 }
+  }
+
   Player { home, place } = @players[name]
   before = @versions[home]
   if before.obstacle(action, place) is some(obstacle) { fail obstacle }
@@ -139,12 +165,25 @@ pub fn World.chime(edit self) -> List<Merger> {
     (old @versions).get(title) is some(was) and village == was.after_chime()
   }
 
-  claim same_names(old @players, @players)
+  claim same_names(old @players, @players) and same_places(old @players, @players)
   claim every name, player in old @players {
     @village_of(name) == (old @versions)[player.home].after_chime()
   }
 
-  var next = Map<Title, Village>(), new_homes = Map<Title, Title>()
+  // The mergers are just the versions that are gone, each with the one that it came to match.
+  claim every merger in result {
+    not @versions.has(merger.gone)
+      and (old @versions).get(merger.gone) is some(was)
+      and @versions.get(merger.into) == was.after_chime()
+  }
+
+  claim every title, _ in old @versions {
+    @versions.has(title) or any merger in result { merger.gone == title }
+  }
+
+  claim @versions.size == (old @versions).size - result.size
+
+  var next = Map<Title, Village>(), new_homes = Map<Title, Title>(), mergers = List<Merger>()
   for title, village in @versions {
     invariant all_differ(next) and next.size <= new_homes.size
     invariant new_homes.size + _rest.size() == @versions.size
@@ -154,14 +193,19 @@ pub fn World.chime(edit self) -> List<Merger> {
 
     invariant every from, to in new_homes { next.get(to) == @versions[from].after_chime() }
     invariant every it, _ in next { new_homes.get(it) == it }
+    invariant next.size + mergers.size == new_homes.size
+    invariant every it in mergers { it.gone != it.into and new_homes.get(it.gone) == it.into }
+    invariant every gone, into in new_homes { gone == into or mergers.has(Merger { gone, into }) }
 
-    new_homes[title] = add_or_merge(edit next, title, village.after_chime())
+    into = add_or_merge(edit next, title, village.after_chime())
+    new_homes[title] = into
+    if into != title { mergers.push(Merger { gone: title, into }) }
   }
 
   prove every title, village in @versions { next.get(new_homes[title]) == village.after_chime() }
   @versions = next
   rehouse(edit @players, (_, from) => new_homes[from])
-  new_homes.filter_map((gone, into) => if gone != into { Merger { gone, into } } else { none })
+  mergers
 }
 
 // Adds a village under `title`, unless one that matches it is there already. Returns the title
@@ -216,7 +260,21 @@ pub fn World.toss(edit self, title: Title, question: Question, to_heads: Set<Tex
 
   claim every other, village in old @versions { other == title or @versions.get(other) == village }
 
-  claim same_names(old @players, @players)
+  // Nothing else is added, and each outcome has the name of its own side.
+  claim if succeeds { result.heads.side == :heads and result.tails.side == :tails }
+  claim if succeeds {
+    every other, village in @versions {
+      (other != title and (old @versions).has(other))
+        or (other == result.heads and village == if_heads)
+        or (other == result.tails and village == if_tails)
+    }
+  }
+
+  claim if succeeds {
+    @versions.size == (old @versions).size + 1 - result.mergers.size
+  }
+
+  claim same_names(old @players, @players) and same_places(old @players, @players)
   claim if succeeds {
     every name, player in old @players {
       if player.home == title {
@@ -248,6 +306,10 @@ pub fn World.toss(edit self, title: Title, question: Question, to_heads: Set<Tex
 fn free_number(versions: Map<Title, Village>) -> Int {
   claim not versions.has(Title { side: :heads, number: result })
   claim not versions.has(Title { side: :tails, number: result })
+  claim result >= 1
+  claim every number in 1..result {
+    versions.has(Title { side: :heads, number }) or versions.has(Title { side: :tails, number })
+  }
 
   var number = 1
   while versions.has(Title { side: :heads, number })
