@@ -1,5 +1,6 @@
 // Plays generated games, and checks what each player is told against what happened to them.
-import ./lore { Place }
+import ./lore { Place, Question }
+import ./village { Village }
 
 table Person | text: Str {
   ann        | "Ann"
@@ -79,4 +80,109 @@ test "players are told of every split and merge, and overhear no other version" 
       }
     }
   }
+}
+
+// Makes a game of these steps, and gives `check` each step with the worlds before and after it, and
+// what each player who was there throughout heard. Ann, Bob and Cy begin in two versions.
+fn check_each_step(steps: [Step], seed: Int, check: fn(Step, World, World, Str, Str)) {
+  var game = Game { world: World(4), luck: random.new(seed) }
+  opening: List<Step> = [:come_or_go(:ann), :come_or_go(:bob), :come_or_go(:cy), :toss(:ann)]
+  for step in opening + steps {
+    before = game.world
+    game.play(step)
+    for name in game.world.players.keys() {
+      heard = game.take_output(name).text
+      if before.players.has(name) { check(step, before, game.world, name, heard) }
+    }
+  }
+}
+
+// Expects the news of a toss in `was` to give the side, the town and the fact that the player
+// finds.
+fn expect_true_landing(heard: Str, was: Village, after: World, name: Str) {
+  question = Question.all.first_where(it => heard.contains(it.text)) else panic("no question")
+  expect heard.contains("Heads! ") != heard.contains("Tails! ")
+  (side, fact) = if heard.contains("Heads! ") {
+    ("Heads", question.heads)
+  } else {
+    ("Tails", question.tails)
+  }
+
+  expect after.village_of(name) == was.after(fact)
+
+  (_, rest) = heard.cut_text("{side}! You are in ")
+  (town, finding) = (rest else panic("no town")).cut_text(", where ")
+  expect town.starts_with(side) and finding?.starts_with("{fact.text}.") == true
+
+  // An outcome that matches another version merges with it at once.
+  home = prose.town(after.home_of(name))
+  expect town == home or heard.contains("*** {town} and {home} match")
+}
+
+test "the news of a toss is true for each player, however divided the village is" (
+  steps: List<Step>,
+  seed: Int,
+) {
+  more_tosses: List<Step> = [:toss(:bob), :toss(:cy)]
+  check_each_step(steps + more_tosses, seed, (step, before, after, name, heard) => {
+    if step is :toss(who) {
+      is_granted = before.players.has(who.text) and before.versions.size < 4
+      is_here = are_together(before, name, who.text)
+      expect heard.count("tosses the coin") == if is_granted and is_here { 1 } else { 0 }
+      expect heard.count("A coin rings") == if is_granted and not is_here { 1 } else { 0 }
+      expect heard.contains(prose.first_steps) == (is_granted and before.is_whole())
+      if is_granted and not is_here {
+        expect heard.contains("well: {prose.town(before.home_of(who.text))} divides into Heads")
+      }
+    }
+
+    if heard.contains("tosses the coin") {
+      was = before.village_of(name)
+      expect_true_landing(heard, if step is :chime { was.after_chime() } else { was }, after, name)
+    }
+  })
+}
+
+test "players hear all that happens in their own version, and get their own answers" (
+  steps: List<Step>,
+  seed: Int,
+) {
+  check_each_step(steps, seed, (step, before, after, name, heard) => {
+    was = before.village_of(name)
+    match step {
+      :chime => {
+        news = prose.chime_news(was)
+        expect heard.starts_with(news.join("\n"))
+        expect heard.count("Dong!") == news.count(line => line.starts_with("Dong!"))
+      }
+      :work(who, action) => {
+        if after.village_of(name) == was {
+          expect not heard.contains(action.deed)
+        } else {
+          omens = prose.omens(was, after.village_of(name)).map(line => "{line}\n")
+          expect heard.contains("{who.text} {action.deed}.\n{omens.join("")}")
+        }
+
+        if who.text == name {
+          expect heard.ends_with("{prose.differences(after, name)}\n{prose.census(after)}\n")
+        }
+      }
+      :come_or_go(_) | :toss(_) | :say(_) | :wish(_) => {}
+    }
+  })
+}
+
+test "a merge is announced as a reunion just to those who live in it" {
+  var game = Game { world: World(4), luck: random.new(1) }
+  for person in Person.all { game.play(:come_or_go(person)) }
+  _ = game.world.toss(game.world.home_of("Ann"), :milling, Set.of(["Ann"]))
+  _ = game.world.toss(game.world.home_of("Bob"), :ladder, Set.of(["Bob"]))
+  for person in Person.all { _ = game.take_output(person.text) }
+
+  game.play(:work(:cy, :ladder_to_orchard))
+  reunion = "*** Tails Town 2 and Heads Town 2 match, and become one. Here now: Bob, Cy.\n"
+  expect game.take_output("Ann").text
+    == "A cheer comes up the well: Tails Town 2 has merged into Heads Town 2.\n"
+  expect game.take_output("Bob").text == reunion
+  expect game.take_output("Cy").text.contains("{reunion}  Differences left: 4 from Heads Town.\n")
 }
