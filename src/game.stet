@@ -7,7 +7,7 @@ import ./lore { Action }
 import ./mayor { Mayor }
 import ./outbox { Outbox, Output }
 import ./prose
-import ./world { Merger, Player, Title, VersionLimit, World }
+import ./world { Merger, Player, Title, VersionLimit, World, same_names, same_places }
 
 pub shared port Shared = SharedState<Game>
 
@@ -46,6 +46,41 @@ pub fn Game.leave(edit self, edit tx: Tx, name: Str) {
 }
 
 pub fn Game.run(edit self, edit tx: Tx, name: Str, order: Command) {
+  require @world.players.has(name)
+  spec was = old @world
+  spec own = was.home_of(name)
+
+  // No command touches another version or its players, or moves anyone but the one who gives it.
+  claim every title, village in was.versions {
+    title == own or @world.versions.get(title) == village
+  }
+
+  claim same_names(was.players, @world.players)
+  claim every other, player in was.players { player.home == own or @world.players[other] == player }
+  claim every other, player in was.players {
+    other == name or @world.players[other].place == player.place
+  }
+
+  // Only an action or a toss changes a village, and an action that nothing stops is done.
+  claim order is (:act(_) | :toss) or identical(@world.versions, was.versions)
+  claim if order is :act(action) {
+    @world.village_of(name)
+      == if was.village_of(name).obstacle(action, was.players[name].place) is none {
+        was.village_of(name).after(action.makes)
+      } else {
+        was.village_of(name)
+      }
+  }
+
+  // The mayor's wait starts again at a toss or a merge, and no other command affects it.
+  spec is_tossed = order is :toss and was.players[name].place == :square and not was.is_at_limit()
+  claim @mayor.chimes_waited
+    == if is_tossed or @world.versions.size < was.versions.size {
+      0
+    } else {
+      old @mayor.chimes_waited
+    }
+
   match order {
     :help => @tell(edit tx, name, prose.help)
     :almanac => @tell(edit tx, name, prose.almanac())
@@ -132,6 +167,28 @@ fn Game.toss(edit self, edit tx: Tx, title: Title) {
 }
 
 pub fn Game.chime(edit self, edit tx: Tx) {
+  spec was = old @world
+  spec is_due = mayor.is_toss_due(old @mayor, was)
+  claim same_names(was.players, @world.players) and same_places(was.players, @world.players)
+  claim every name, _ in was.players {
+    is_due or @world.village_of(name) == was.village_of(name).after_chime()
+  }
+
+  // The mayor tosses exactly when the wait is over, unless this chime brings a merge.
+  claim if is_due {
+    @world.versions.size < was.versions.size or World.toss returned _
+  } else {
+    World.toss never called
+  }
+
+  claim before Game.toss(game, _, _) { game.world.versions.size == was.versions.size }
+  claim @mayor.chimes_waited
+    == if is_due or @world.versions.size < was.versions.size or mayor.is_idle(was) {
+      0
+    } else {
+      old @mayor.chimes_waited + 1
+    }
+
   for title in @world.versions.keys() {
     residents = @world.residents(title)
     for line in prose.chime_news(@world.versions[title]) { @tell_all(edit tx, residents, line) }

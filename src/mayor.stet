@@ -9,9 +9,18 @@ import ./world { Title, World }
 const patience_when_whole = 6
 const patience_when_divided = 48
 
-pub type Mayor { chimes_waited: Int = 0 }
+pub type Mayor { pub readonly chimes_waited: Int = 0 }
 
 pub fn Mayor.new() -> Mayor { Mayor {} }
+
+pub spec fn is_idle(world: World) -> Bool {
+  world.versions.size == world.max_versions or world.players.size == 0
+}
+
+// Whether the next chime ends the wait, by the numbers in NOTES.md.
+pub spec fn is_toss_due(mayor: Mayor, world: World) -> Bool {
+  not is_idle(world) and mayor.chimes_waited + 1 >= if world.versions.size == 1 { 6 } else { 48 }
+}
 
 // The wait begins again at each toss and each merge.
 pub fn Mayor.start_waiting(edit self) { @chimes_waited = 0 }
@@ -19,6 +28,9 @@ pub fn Mayor.start_waiting(edit self) { @chimes_waited = 0 }
 // Counts a chime, and returns whether it's time for a toss. Time doesn't count while tosses are
 // paused, or while nobody is playing.
 pub fn Mayor.hear_chime(edit self, world: World) -> Bool {
+  claim @chimes_waited == if is_idle(world) { 0 } else { old @chimes_waited + 1 }
+  claim result == is_toss_due(old self, world)
+
   if world.is_at_limit() or world.players.is_empty() {
     @start_waiting()
     return false
@@ -39,6 +51,11 @@ pub fn pick_version(edit luck: Rng, world: World) -> Title {
 // Returns a question whose two answers would leave this village in different states. It's more
 // fun if each of them changes something, so those questions come first.
 pub fn pick_question(edit luck: Rng, village: Village) -> Question {
+  claim never panics
+  claim village.after(result.heads) != village.after(result.tails)
+
+  prove village.after(:sluice_open).state_of(:sluice)
+    != village.after(:sluice_shut).state_of(:sluice)
   open =
     Question.all.filter(question => village.after(question.heads) != village.after(question.tails))
   lively =

@@ -36,11 +36,11 @@ spec fn includes(versions: Map<Title, Village>, village: Village) -> Bool {
   any _, candidate in versions { candidate == village }
 }
 
-spec fn same_names(before: Map<Text, Player>, after: Map<Text, Player>) -> Bool {
+pub spec fn same_names(before: Map<Text, Player>, after: Map<Text, Player>) -> Bool {
   every name: Text { before.has(name) == after.has(name) }
 }
 
-spec fn same_places(before: Map<Text, Player>, after: Map<Text, Player>) -> Bool {
+pub spec fn same_places(before: Map<Text, Player>, after: Map<Text, Player>) -> Bool {
   every name, player in before { after.get(name)?.place == player.place }
 }
 
