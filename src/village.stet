@@ -1,4 +1,6 @@
 // One version of the village, without its players.
+part proofs/settling
+
 import ./lore { Action, Consequence, Countdown, Fact, Place, Thing, consequence_count, thing_count }
 
 // This is all that there is to a village, and it has only one form, so two villages match exactly
@@ -32,9 +34,8 @@ spec fn are_rivals(a: Consequence, b: Consequence) -> Bool {
 }
 
 // While a consequence is pending, what its rival would bring is so already. So the two are never
-// pending together, and can't fall due at one chime. World claims this of every version.
-pub spec fn is_consistent(village: Village) -> Bool {
-  opaque
+// pending together, and can't fall due at one chime.
+spec fn keeps_rivals_apart(village: Village) -> Bool {
   every a: Consequence {
     every b: Consequence {
       if village.countdown(a) > 0 and are_rivals(a, b) {
@@ -42,6 +43,13 @@ pub spec fn is_consistent(village: Village) -> Bool {
       }
     }
   }
+}
+
+// World claims this of every version.
+pub spec fn is_consistent(village: Village) -> Bool {
+  opaque
+  keeps_rivals_apart(village)
+    and every it: Consequence { village.countdown(it) > 0 or not is_caused(village, it) }
 }
 
 pub fn Village.new() -> Village {
@@ -127,25 +135,6 @@ pub fn Village.after_chime(self) -> Village {
 
   next.set_off_consequences()
   next
-}
-
-proof fn stays_consistent(before: Village, after: Village) {
-  require every thing: Thing {
-    after.state_of(thing) == before.state_of(thing) or is_due(before, after.state_of(thing))
-  }
-
-  require every it: Consequence { counts_from(after, it, before.countdown(it) - 1) }
-  claim if is_consistent(before) { is_consistent(after) }
-
-  prove every a: Consequence {
-    every b: Consequence {
-      if is_consistent(before) and after.countdown(a) > 0 and are_rivals(a, b) {
-        after.state_of(a.effect.thing) == b.effect
-      }
-    }
-  } by {
-    cases a
-  }
 }
 
 fn Village.set_off_consequences(edit self) {
