@@ -1,5 +1,6 @@
 // Plays generated games, and checks what each player is told against what happened to them.
 import ./lore { Place, Question }
+import ./routes { Atlas, Route }
 import ./village { Village }
 
 table Person | text: Str {
@@ -185,4 +186,63 @@ test "a merge is announced as a reunion just to those who live in it" {
     == "A cheer comes up the well: Tails Town 2 has merged into Heads Town 2.\n"
   expect game.take_output("Bob").text == reunion
   expect game.take_output("Cy").text.contains("{reunion}  Differences left: 4 from Heads Town.\n")
+}
+
+// Has Ann play alone until the village is whole, with one action a chime at most. She waits for all
+// the versions to be still, and then copies one. Returns how often the mayor tossed meanwhile.
+fn Game.win_alone(edit self) -> Int {
+  atlas = Atlas()
+  var route = Route(), tosses = 0
+  _ = @take_output("Ann")
+  for _ in 0..48 * (@world.versions.size + 1) {
+    if @world.is_whole() { return tosses }
+    if route.is_empty() and @world.versions.all((_, village) => village.pending().is_empty()) {
+      own = @world.village_of("Ann")
+      target =
+        @world.versions.values().first_where(village => village != own) else panic("it's divided")
+      route = atlas.routes_from(own)[target].reversed()
+    }
+
+    if route.pop() is some(:work(action)) { @play(:work(:ann, action)) }
+    if not @world.is_whole() { @play(:chime) }
+
+    heard = @take_output("Ann").text
+    tosses += heard.count("tosses the coin")
+    if heard.contains("tosses the coin") or heard.contains("become one.") { route.clear() }
+  }
+
+  panic("Ann never wins")
+}
+
+type Dawdle = Int where 0 <= it < 48
+
+// The one toss is from a wait that was partly over when she began.
+test "a lone player wins any game, and the mayor gets in one toss at most" (
+  steps: List<Step>,
+  dawdle: Dawdle,
+  seed: Int,
+) {
+  var game = Game { world: World(6), luck: random.new(seed) }
+  opening: List<Step> = [:come_or_go(:ann), :come_or_go(:bob), :toss(:ann)]
+  for step in opening + steps { game.play(step) }
+  for person in Person.all {
+    if game.world.players.has(person.text) != (person is :ann) { game.play(:come_or_go(person)) }
+  }
+
+  for _ in 0..dawdle { game.play(:chime) }
+  expect game.win_alone() <= 1
+}
+
+test "a lone player wins from the most versions, though the mayor tosses just as she begins" {
+  var game = Game { world: World(16), luck: random.new(each(0..3)) }
+  game.play(:come_or_go(:ann))
+  for _ in 0..500 {
+    if game.world.versions.size == 15 { break }
+    game.play(:toss(:ann))
+    game.play(:work(:ann, game.luck.choice(Action.all) else panic("there are actions")))
+  }
+
+  expect game.world.versions.size == 15
+  while game.mayor.chimes_waited < 47 { game.play(:chime) }
+  expect game.win_alone() == 1
 }

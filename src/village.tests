@@ -1,3 +1,5 @@
+import ./routes { Atlas }
+
 test "each thing begins in a state of its own" {
   thing = each(Thing.all)
   expect Village().state_of(thing).thing == thing
@@ -114,6 +116,25 @@ test "one player can turn any village at rest into any other" {
   expect resting.size > 100
   expect reachable(forward) == resting
   expect reachable(backward) == resting
+}
+
+// A toss or a merge starts a wait of 48 chimes, and comes_to_rest proves that every version is
+// still after 17 of them. So a lone player has time for the next merge before the mayor tosses
+// again.
+test "one player can match any village at rest before the mayor's next toss" {
+  resting = Set.of(
+    every_arrangement()
+      .map(village => Village { ..village, countdowns: [0; consequence_count] })
+      .filter(village => village.after_chime() == village)
+  )
+  expect resting.size > 100
+
+  atlas = Atlas()
+  for start in resting {
+    routes = atlas.routes_from(start)
+    expect Set.of(routes.keys()) == resting
+    expect routes.all((_, route) => 17 + route.size < 48)
+  }
 }
 
 test "differences name both the things and what's pending" {
