@@ -188,12 +188,17 @@ test "a merge is announced as a reunion just to those who live in it" {
   expect game.take_output("Cy").text.contains("{reunion}  Differences left: 4 from Heads Town.\n")
 }
 
+// Drops what players are told, so that none is cut off for falling behind.
+fn Game.set_up(edit self, step: Step) {
+  @play(step)
+  for name in @outboxes.keys() { expect not @take_output(name).is_last }
+}
+
 // Has Ann play alone until the village is whole, with one action a chime at most. She waits for all
 // the versions to be still, and then copies one. Returns how often the mayor tossed meanwhile.
 fn Game.win_alone(edit self) -> Int {
   atlas = Atlas()
   var route = Route(), tosses = 0
-  _ = @take_output("Ann")
   for _ in 0..48 * (@world.versions.size + 1) {
     if @world.is_whole() { return tosses }
     if route.is_empty() and @world.versions.all((_, village) => village.pending().is_empty()) {
@@ -224,25 +229,25 @@ test "a lone player wins any game, and the mayor gets in one toss at most" (
 ) {
   var game = Game { world: World(6), luck: random.new(seed) }
   opening: List<Step> = [:come_or_go(:ann), :come_or_go(:bob), :toss(:ann)]
-  for step in opening + steps { game.play(step) }
+  for step in opening + steps { game.set_up(step) }
   for person in Person.all {
-    if game.world.players.has(person.text) != (person is :ann) { game.play(:come_or_go(person)) }
+    if game.world.players.has(person.text) != (person is :ann) { game.set_up(:come_or_go(person)) }
   }
 
-  for _ in 0..dawdle { game.play(:chime) }
+  for _ in 0..dawdle { game.set_up(:chime) }
   expect game.win_alone() <= 1
 }
 
 test "a lone player wins from the most versions, though the mayor tosses just as she begins" {
   var game = Game { world: World(16), luck: random.new(each(0..3)) }
-  game.play(:come_or_go(:ann))
+  game.set_up(:come_or_go(:ann))
   for _ in 0..500 {
     if game.world.versions.size == 15 { break }
-    game.play(:toss(:ann))
-    game.play(:work(:ann, game.luck.choice(Action.all) else panic("there are actions")))
+    game.set_up(:toss(:ann))
+    game.set_up(:work(:ann, game.luck.choice(Action.all) else panic("there are actions")))
   }
 
   expect game.world.versions.size == 15
-  while game.mayor.chimes_waited < 47 { game.play(:chime) }
+  while game.mayor.chimes_waited < 47 { game.set_up(:chime) }
   expect game.win_alone() == 1
 }
