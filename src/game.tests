@@ -188,6 +188,31 @@ test "a merge is announced as a reunion just to those who live in it" {
   expect game.take_output("Cy").text.contains("{reunion}  Differences left: 4 from Heads Town.\n")
 }
 
+test "a toss deals the players of its own version evenly, whoever lives elsewhere" (seed: Int) {
+  var game = Game { world: World(4), luck: random.new(seed) }, tx = Tx.for_test()
+  for i in 0..12 { expect game.join(edit tx, "Player {i}") }
+  for half in [6, 3] {
+    game.run(edit tx, "Player 0", :toss)
+    heard = game.outboxes.keys().map(name => game.take_output(name).text).join("")
+    expect heard.count("Heads! ") == half and heard.count("Tails! ") == half
+  }
+}
+
+test "the mayor may toss unasked in the version of any player" {
+  var divided = Set<Text>()
+  for seed in 0..20 {
+    var game = Game { world: World(4), luck: random.new(seed) }
+    opening: List<Step> = [:come_or_go(:ann), :come_or_go(:bob), :toss(:ann)]
+    for step in opening + List.filled(47, Step.chime) { game.set_up(step) }
+    game.play(:chime)
+    divided.extend(
+      game.outboxes.keys().filter(name => game.take_output(name).text.contains("tosses the coin"))
+    )
+  }
+
+  expect divided == Set.of(["Ann", "Bob"])
+}
+
 // Drops what players are told, so that none is cut off for falling behind.
 fn Game.set_up(edit self, step: Step) {
   @play(step)

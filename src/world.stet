@@ -44,6 +44,10 @@ pub spec fn same_places(before: Map<Text, Player>, after: Map<Text, Player>) -> 
   every name, player in before { after.get(name)?.place == player.place }
 }
 
+spec fn head_count(players: Map<Text, Player>, title: Title) -> Int {
+  players.count((_, player) => player.home == title)
+}
+
 pub fn World.new(max_versions: VersionLimit) -> World {
   var versions = Map<Title, Village>()
   versions[Title { side: :heads, number: 1 }] = Village()
@@ -67,6 +71,10 @@ pub fn World.join(edit self, name: Str) -> Bool {
   claim result == not (old @players).has(name)
   claim @players.has(name) and identical(@versions, old @versions)
   claim if result { @players[name].place == :square }
+  claim every title, _ in @versions {
+    not result or head_count(old @players, @home_of(name)) <= head_count(old @players, title)
+  }
+
   claim every other: Text {
     (result and other == name) or @players.get(other) == (old @players).get(other)
   }
