@@ -113,11 +113,26 @@ fn expect_true_landing(heard: Str, was: Village, after: World, name: Str) {
 
   (_, rest) = heard.cut_text("{side}! You are in ")
   (town, finding) = (rest else panic("no town")).cut_text(", where ")
-  expect town.starts_with(side) and finding?.starts_with("{fact.text}.") == true
+  omens = prose.omens(was, after.village_of(name)).map(line => "{line}\n")
+  expect town.starts_with(side) and finding?.starts_with("{fact.text}.\n{omens.join("")}") == true
 
   // An outcome that matches another version merges with it at once.
   home = prose.town(after.home_of(name))
   expect town == home or heard.contains("*** {town} and {home} match")
+}
+
+// Expects the news of someone else's toss to name their version, and the lowest number that's free.
+fn expect_true_rumor(heard: Str, before: World, tosser: Str) {
+  divided = before.home_of(tosser)
+  var number = 1
+  while before.versions.any((title, _) => title != divided and title.number == number) {
+    number += 1
+  }
+
+  suffix = if number == 1 { "" } else { " {number}" }
+  expect heard.contains(
+    "well: {prose.town(divided)} divides into Heads Town{suffix} and Tails Town{suffix}."
+  )
 }
 
 test "the news of a toss is true for each player, however divided the village is" (
@@ -132,9 +147,7 @@ test "the news of a toss is true for each player, however divided the village is
       expect heard.count("tosses the coin") == if is_granted and is_here { 1 } else { 0 }
       expect heard.count("A coin rings") == if is_granted and not is_here { 1 } else { 0 }
       expect heard.contains(prose.first_steps) == (is_granted and before.is_whole())
-      if is_granted and not is_here {
-        expect heard.contains("well: {prose.town(before.home_of(who.text))} divides into Heads")
-      }
+      if is_granted and not is_here { expect_true_rumor(heard, before, who.text) }
     }
 
     if heard.contains("tosses the coin") {
@@ -168,7 +181,19 @@ test "players hear all that happens in their own version, and get their own answ
           expect heard.ends_with("{prose.differences(after, name)}\n{prose.census(after)}\n")
         }
       }
-      :come_or_go(_) | :toss(_) | :say(_) | :wish(_) => {}
+      :come_or_go(who) => {
+        expect heard
+          == if after.players.has(who.text) {
+            "{who.text} arrives in {prose.town_in(after, after.home_of(who.text))}.\n"
+          } else {
+            "{who.text} leaves {prose.town_in(before, before.home_of(who.text))}.\n"
+          }
+      }
+      :wish(who) if before.players.has(who.text) => {
+        town = prose.town_in(before, before.home_of(who.text))
+        expect heard.contains("{who.text} calls through the well from {town}: ahoy\n")
+      }
+      :toss(_) | :say(_) | :wish(_) => {}
     }
   })
 }
@@ -186,6 +211,29 @@ test "a merge is announced as a reunion just to those who live in it" {
     == "A cheer comes up the well: Tails Town 2 has merged into Heads Town 2.\n"
   expect game.take_output("Bob").text == reunion
   expect game.take_output("Cy").text.contains("{reunion}  Differences left: 4 from Heads Town.\n")
+}
+
+test "two pairs of villages that match at the same chime both merge, and nobody is moved" {
+  var game = Game { world: World(4), luck: random.new(1) }
+  for person in Person.all { game.set_up(:come_or_go(person)) }
+
+  // The sluice is opened a chime later for Bob than for Ann, and then each village divides again.
+  _ = game.world.toss(game.world.home_of("Ann"), :milling, Set.of(["Ann"]))
+  game.set_up(:chime)
+  game.set_up(:work(:bob, :open_sluice))
+  _ = game.world.toss(game.world.home_of("Ann"), :ladder, Set.of(["Ann"]))
+  _ = game.world.toss(game.world.home_of("Bob"), :ladder, Set.of(["Bob"]))
+  for _ in 0..9 { game.set_up(:chime) }
+  expect game.world.versions.size == 4
+
+  game.play(:chime)
+  expect game.world.versions.size == 2
+  expect Person.all.map(person => game.world.players[person.text].place)
+    == [:square, :mill, :square]
+  for (name, company) in [("Ann", "Ann, Bob"), ("Bob", "Ann, Bob"), ("Cy", "Cy")] {
+    heard = game.take_output(name).text
+    expect heard.count("become one. Here now: {company}.") == 1 and heard.count("A cheer") == 1
+  }
 }
 
 test "a toss deals the players of its own version evenly, whoever lives elsewhere" (seed: Int) {

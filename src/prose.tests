@@ -1,4 +1,4 @@
-import ./lore { Action, Thing }
+import ./lore { Action, Fact, Place, Thing }
 
 const heads_town = Title { side: :heads, number: 1 }
 const tails_town = Title { side: :tails, number: 1 }
@@ -116,6 +116,44 @@ test "a chime's news is just what it changes and what it sets off" (changes: Lis
 
     expect chime_news(before) == arrivals + set_off
   }
+}
+
+test "a player sees just what's at their place in their own version" (
+  changes: List<Change>,
+  place: Place,
+) {
+  var world = world_after(changes)
+  world.walk("Ann", place)
+  village = world.village_of("Ann")
+  seen = surroundings(world, "Ann")
+  for fact in Fact.all {
+    expect seen.contains(capitalized(fact.text)) == (village.has(fact) and fact.place == place)
+  }
+
+  for it in Consequence.all {
+    expect seen.contains("{capitalized(promise(it))} {plain_timing(village.countdown(it))}.")
+      == (village.countdown(it) > 0 and it.effect.place == place)
+  }
+
+  for action in Action.all {
+    expect seen.contains(action.words) == (village.obstacle(action, place) is none)
+  }
+}
+
+test arrival {
+  :flood          => "The meadow floods."
+  :drain          => "The meadow drains."
+  :ducks_arrive   => "The ducks sail into the meadow."
+  :ducks_leave    => "The ducks waddle back to the millpond."
+  :goat_bolts     => "The goat bolts through the hedge into the garden."
+  :goat_feasts    => "The chewed cabbages wilt. The vicar says a short word."
+  :harvest        => "The children fill the basket with apples."
+  :baking         => "The baker sets a pie on the upstairs windowsill."
+  :swarm          => "The bees swarm into the square."
+  :cat_climbs     => "The cat leaps for the pie, misses, and is stuck on the roof."
+  :pigeons_flee   => "The pigeons flee to the garden."
+  :pigeons_return => "The pigeons settle back on the roof."
+  :pigeons_feast  => "The pecked cabbages wilt."
 }
 
 test "the almanac tells what leads to what" {
