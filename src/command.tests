@@ -26,3 +26,8 @@ test "each action's words are read as that action" {
 
 expect parse("Move the ladder to the bakery") == :act(:ladder_to_bakery)
 expect parse("close sluice") == :act(:shut_sluice)
+expect parse("walk to the orchard") == :go(:orchard)
+expect parse("take goat to garden") == :act(:goat_to_garden)
+expect parse("toss the coin") == :toss
+expect parse("l") == :look
+expect parse("compare") == :differences

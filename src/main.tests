@@ -335,6 +335,42 @@ test "of clients that ask for a name at once, one gets it" {
   })
 }
 
+test "a client has a minute to give a name, but a player may stay silent" {
+  with_server(() => {
+    join(["ann"])
+    expect receive("shy").ends_with("What's your name?\n")
+    wait(55s)
+    expect not write_bytes("shy", "", 200ms).is_closed()
+    wait(10s)
+    expect write_bytes("shy", "", 200ms).is_closed()
+
+    for _ in 0..24 * 60 { wait_chimes(1) }
+    expect send("ann", "say Still here").ends_with("Ann says: Still here\n")
+  })
+}
+
+test "by default the clock chimes every 5 seconds, and tosses pause at 4 versions" {
+  scenarios.run(main, settings: ["--listen", "127.0.0.1:8090", "--seed", "1"], () => {
+    join(["ann"])
+    wait(28s)
+    expect receive("ann") == ""
+    wait(2s)
+    expect receive("ann").contains("tosses the coin")
+
+    expect send("ann", "toss\n".repeat(15))
+      .ends_with("4 versions are enough. The mayor won't toss until some villages merge.\n")
+    expect send("ann", "who").lines().size == 4
+  })
+}
+
+test "help lists the commands" {
+  with_server(() => {
+    join(["ann"])
+    expect send("ann", "help").lines().map(line => "{line.cut(' ').0}")
+      == ["look", "go", "differences", "say", "wish", "who", "toss", "almanac", "quit"]
+  })
+}
+
 test "a mistake gets advice, and an overlong line ends the connection" {
   with_server(() => {
     join(["ann"])

@@ -1,6 +1,6 @@
 test "an outbox holds just so much that hasn't been taken" {
   var outbox = Outbox()
-  longest = "a".repeat(max_size - 1)
+  longest = "a".repeat(512 * 1024 - 1)
   outbox.add(longest)
   expect outbox.take_all() == Output { text: "{longest}\n", is_last: false }
 
