@@ -142,7 +142,6 @@ fn Village.set_off_consequences(edit self) {
   claim every it: Consequence { counts_from(self, it, (old self).countdown(it)) }
 
   for at, consequence in Consequence.all {
-    invariant @facts == old @facts
     invariant every it: Consequence {
       if Int(it) < at {
         counts_from(self, it, (old self).countdown(it))

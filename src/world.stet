@@ -24,12 +24,16 @@ pub type World {
   claim all_differ(@versions)
 
   // No consequence is ever overruled by another that's due at the same chime.
-  claim every _, village in @versions { is_consistent(village) }
+  claim all_consistent(@versions)
 
 spec fn all_differ(versions: Map<Title, Village>) -> Bool {
   every a, one in versions {
     every b, another in versions { a == b or one != another }
   }
+}
+
+spec fn all_consistent(versions: Map<Title, Village>) -> Bool {
+  every _, village in versions { is_consistent(village) }
 }
 
 spec fn includes(versions: Map<Title, Village>, village: Village) -> Bool {
@@ -193,7 +197,7 @@ pub fn World.chime(edit self) -> List<Merger> {
 
   var next = Map<Title, Village>(), new_homes = Map<Title, Title>(), mergers = List<Merger>()
   for title, village in @versions {
-    invariant all_differ(next) and next.size <= new_homes.size
+    invariant all_differ(next) and all_consistent(next) and next.size <= new_homes.size
     invariant new_homes.size + _rest.size() == @versions.size
     invariant every it: Title {
       new_homes.has(it) == (@versions.has(it) and not _rest.has(it))
@@ -220,7 +224,8 @@ pub fn World.chime(edit self) -> List<Merger> {
 // that it can now be found under. Every changed village comes through here.
 fn add_or_merge(edit versions: Map<Title, Village>, title: Title, village: Village) -> Title {
   proved require all_differ(versions) and not versions.has(title)
-  claim all_differ(versions)
+  proved require all_consistent(versions) and is_consistent(village)
+  claim all_differ(versions) and all_consistent(versions)
   claim versions.get(result) == village
   claim result == title or (old versions).has(result)
   claim versions.size == (old versions).size + if result == title { 1 } else { 0 }
