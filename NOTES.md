@@ -6,6 +6,9 @@
 - **When do two pending consequences match?** Here, when they are the same consequence and are due at the same chime.
 - **Is an object that a player carries part of the player?** Here nobody holds anything. Carrying a thing puts it
   down at its new place in the same move, so no difference can hide in a pocket.
+- **Should `--chime` have a minimum?** Here it has none. Rule 7 counts on a player having time for one action,
+  which is two commands, in each chime. Commands are slowed to 5 a second, so with a chime under 0.4 s the mayor
+  may toss faster than a lone player can merge.
 - **Should the game outlive the server?** Here it doesn't. A restart begins with a whole village.
 
 ## Rules that must always hold
