@@ -285,6 +285,9 @@ pub fn World.toss(edit self, title: Title, question: Question, to_heads: Set<Tex
 
   claim if succeeds {
     @versions.size == (old @versions).size + 1 - result.mergers.size
+      and every outcome in [result.heads, result.tails] {
+        @versions.has(outcome) or any merger in result.mergers { merger.gone == outcome }
+      }
   }
 
   claim same_names(old @players, @players) and same_places(old @players, @players)
