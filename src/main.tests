@@ -397,6 +397,32 @@ test "a flood of commands is slowed to five a second, and none is lost" {
   })
 }
 
+// Returns a different name for each number from 0 to 255.
+fn guest_name(number: Int) -> Text {
+  letters = "abcdefghijklmnop"
+  "guest{letters[number / 16..][..1]}{letters[number % 16..][..1]}"
+}
+
+test "a player who keeps reading isn't dropped when a crowd speaks while she waits for a turn" {
+  with_server(() => {
+    crowd = List.filled_by(50, number => guest_name(number))
+    for player in crowd { expect send(player, player).contains("Welcome") }
+    join(["ann"])
+    wait(4s)
+    _ = send("ann", "go mill\n".repeat(30))
+
+    wishes = "wish {"w".repeat(507)}\n".repeat(20)
+    speakers = crowd + ["ann"]
+    replies = tasks.map(
+      speakers,
+      player => write_bytes(player, if player == "ann" { "" } else { wishes[..] }, 1s),
+    )
+    heard = replies[crowd.size].bytes().utf8_lossy()
+    expect not heard.contains("You fell too far behind.")
+    expect heard.count("calls through the well") == 50 * 20
+  })
+}
+
 test "a player who stops reading is dropped, and holds up nobody" {
   with_server(() => {
     join(["ann", "bob"])
