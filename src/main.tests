@@ -1,7 +1,7 @@
 // These tests run the real main on a simulated network and clock, so a wait takes no time and a
 // race can be repeated.
 import tasks
-import server/scenarios { checkpoint, close, send_sigterm, wait, write_bytes }
+import server/scenarios { checkpoint, close, send_sigterm, wait, write_bytes, write_bytes_until }
 
 with scenarios
 
@@ -420,6 +420,35 @@ test "a player who keeps reading isn't dropped when a crowd speaks while she wai
     heard = replies[crowd.size].bytes().utf8_lossy()
     expect not heard.contains("You fell too far behind.")
     expect heard.count("calls through the well") == 50 * 20
+  })
+}
+
+table Typed | line: Str {
+  look      | "look"
+  talk      | "say hi"
+  action    | "gather bees"
+  toss      | "toss"
+  mistake   | "dance"
+  blank     | ""
+}
+
+type Repeats = Int where 0 <= it <= 30
+type Millis = Int where 0 <= it <= 1000
+
+// So only a player's own slowness in reading can put them behind.
+test "a player is sent news at once, whatever she has typed ahead" (
+  typed: [(Typed, Repeats); 3],
+  pause: Millis,
+) {
+  with_server(() => {
+    join(["ann", "bob"])
+    _ = write_bytes("ann", typed.map(((it, count)) => "{it.line}\n".repeat(count)).join(""), 0s)
+    wait(Duration.from_ms(pause))
+    (_, reply) = tasks.all(
+      () => send("bob", "wish psst"),
+      () => write_bytes_until("ann", "", 10ms, so_far => so_far.bytes().contains("psst")),
+    )
+    expect reply.bytes().contains("psst")
   })
 }
 
