@@ -486,3 +486,15 @@ test "a shutdown says goodbye, and doesn't wait for an idle player" {
     expect receive("ann") == "The server is closing. Goodbye.\n"
   })
 }
+
+test "a shutdown says goodbye to a player who is waiting for a turn" {
+  with_server(() => {
+    join(["ann"])
+    _ = send("ann", "say hi\n".repeat(100))
+    since = checkpoint()
+    send_sigterm()
+    expect since.exit_codes() == [0]
+    expect checkpoint().at - since.at < 3000
+    expect receive("ann").ends_with("The server is closing. Goodbye.\n")
+  })
+}

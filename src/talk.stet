@@ -35,22 +35,35 @@ pub fn handle_connection(edit connection: listener.Connection) {
   seat = take_seat(edit connection)
   connection.idle_timeout = forever  // A player may only listen. TCP keepalive drops a dead one.
   var turns = Bucket.full(pace, Clock.monotonic())
-  loop {
-    output = shared_state.change(Shared, (state, _) => state.take_output(seat.name))
-    connection.send(output.text)
-    if output.is_last { return }
-
-    connection.mark_idle()
+  while send_output(edit connection, seat.name) {
     line = connection.read_line_or(
       max_line_size,
       outbox.filled(seat.name),
-      () => shared_state.read(Shared, state => state.has_output(seat.name)),
+      () => has_output(seat.name),
     ) else continue
 
     if line.trim().is_empty() { continue }
-    wait_for_turn(edit connection, edit turns)
+
+    // News goes on while a command waits, or it would pile up and count against the player.
+    while turns.try_take(pace, Clock.monotonic()) is :wait(delay) {
+      connection.flush()
+      if listener.is_draining() { fail listener.EndReason.draining }
+      _ = connection.wait_for(outbox.filled(seat.name), delay, () => has_output(seat.name))
+      if not send_output(edit connection, seat.name) { return }
+    }
+
     obey(seat.name, line)
   }
+}
+
+fn has_output(name: Str) -> Bool { shared_state.read(Shared, state => state.has_output(name)) }
+
+// Sends what's in the player's outbox. Returns false if the connection should now end.
+fn send_output(edit connection: listener.Connection, name: Str) -> Bool {
+  output = shared_state.change(Shared, (state, _) => state.take_output(name))
+  connection.send(output.text)
+  connection.mark_idle()
+  not output.is_last
 }
 
 // Asks until the client gives a name that's valid and free.
@@ -67,15 +80,6 @@ fn take_seat(edit connection: listener.Connection) -> Seat {
     }
 
     connection.send("That name is taken. What's your name?\n")
-  }
-}
-
-fn wait_for_turn(edit connection: listener.Connection, edit turns: Bucket) {
-  while turns.try_take(pace, Clock.monotonic()) is :wait(delay) {
-    connection.flush()
-    if listener.is_draining() or tasks.sleep(delay) is not :woke {
-      fail listener.EndReason.draining
-    }
   }
 }
 
