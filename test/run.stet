@@ -1,5 +1,5 @@
 // Runs the built server with real sockets, at its largest: every seat taken, the most versions, and
-// the longest line from everyone at once. PROGRAM is its path, and PORT is a free port.
+// a flood of the longest lines from everyone at once. PROGRAM is its path, and PORT is a free port.
 import exec
 import net
 import settings
@@ -22,6 +22,15 @@ fn read_until(client: net.Conn, wanted: Str, times: Int = 1) -> Text {
 fn ask(client: net.Conn, line: Str) -> Text {
   client.add("{line}\r\ndance\r\n".bytes)
   read_until(client, "Nobody here knows how to do that.")
+}
+
+// Reads until `mark` has arrived this many times. It keeps nothing, so that it reads quickly.
+fn skip_marks(client: net.Conn, mark: u8, times: Int) {
+  var seen = 0
+  while seen < times {
+    chunk = client.next() else panic("the server dropped a player who kept reading")
+    seen += chunk.split(mark).count() - 1
+  }
 }
 
 fn name_for(seat: Int) -> Text {
@@ -64,6 +73,12 @@ fn main() {
   message = "w".repeat(507)
   for client in clients { client.add("wish {message}\n".bytes) }
   _ = tasks.map(clients, client => read_until(client, message, max_players).size)
+
+  // This is more than a burst, and each player is sent seven times what an outbox holds.
+  flood_size = 25
+  flood = "wish {message[1..]}#\n".repeat(flood_size)
+  for client in clients { client.add(flood.bytes) }
+  _ = tasks.map(clients, client => skip_marks(client, '#', max_players * flood_size))
 
   if exec.stop(server, :term, 10s) is not :exited(0) { panic("the server didn't stop cleanly") }
 }
