@@ -223,15 +223,16 @@ fn Game.celebrate(edit self, edit tx: Tx, mergers: [Merger]) {
   if @world.is_whole() { @tell_all(edit tx, @outboxes.keys(), prose.whole_again) }
 }
 
-pub fn Game.tell(edit self, edit tx: Tx, name: Str, text: Str) {
-  @outboxes.at_to_edit(name).add(text)
-  tx.wake_all(outbox.filled(name))
-}
+pub fn Game.tell(edit self, edit tx: Tx, name: Str, text: Str) { @tell_all(edit tx, [name], text) }
 
 fn Game.tell_all(edit self, edit tx: Tx, names: [Text], text: Str) {
-  for name in names { @tell(edit tx, name, text) }
+  one_copy: Frozen<Text> = Frozen.of(text)
+  for name in names {
+    @outboxes.at_to_edit(name).add(one_copy)
+    tx.wake_all(outbox.filled(name))
+  }
 }
 
 pub fn Game.has_output(self, name: Str) -> Bool { not @outboxes.at(name).is_empty() }
 
-pub fn Game.take_output(edit self, name: Str) -> Output { @outboxes.at_to_edit(name).take_all() }
+pub fn Game.take_output(edit self, name: Str) -> Output { @outboxes.at_to_edit(name).take_batch() }

@@ -264,7 +264,7 @@ test "the mayor may toss unasked in the version of any player" {
 // Drops what players are told, so that none is cut off for falling behind.
 fn Game.set_up(edit self, step: Step) {
   @play(step)
-  for name in @outboxes.keys() { expect not @take_output(name).is_last }
+  for name in @outboxes.keys() { expect not @take_output(name).is_closed }
 }
 
 // Has Ann play alone until the village is whole, with one action a chime at most. She waits for all

@@ -403,12 +403,18 @@ fn guest_name(number: Int) -> Text {
   "guest{letters[number / 16..][..1]}{letters[number % 16..][..1]}"
 }
 
+// Returns the names of the crowd, once each of its 60 players has a full burst in hand.
+fn join_crowd_and_ann() -> List<Text> {
+  crowd = List.filled_by(60, number => guest_name(number))
+  for player in crowd { expect send(player, player).contains("Welcome") }
+  join(["ann"])
+  wait(4s)
+  crowd
+}
+
 test "a player who keeps reading isn't dropped when a crowd speaks while she waits for a turn" {
   with_server(() => {
-    crowd = List.filled_by(50, number => guest_name(number))
-    for player in crowd { expect send(player, player).contains("Welcome") }
-    join(["ann"])
-    wait(4s)
+    crowd = join_crowd_and_ann()
     _ = send("ann", "go mill\n".repeat(30))
 
     wishes = "wish {"w".repeat(507)}\n".repeat(20)
@@ -419,7 +425,22 @@ test "a player who keeps reading isn't dropped when a crowd speaks while she wai
     )
     heard = replies[crowd.size].bytes().utf8_lossy()
     expect not heard.contains("You fell too far behind.")
-    expect heard.count("calls through the well") == 50 * 20
+    expect heard.count("calls through the well") == crowd.size * 20
+  })
+}
+
+test "a player who quits while far behind is sent it all, and does nothing more" {
+  with_server(() => {
+    crowd = join_crowd_and_ann()
+    _ = send("ann", "{"go mill\n".repeat(20)}quit\nsay ghost\n")
+    wishes = "wish {"w".repeat(507)}\n".repeat(20)
+    _ = tasks.map(crowd, player => write_bytes(player, wishes, 1s))
+
+    wait(4s)
+    reply = write_bytes("ann", "", 1s)
+    expect reply.bytes().utf8_lossy().count("calls through the well") == crowd.size * 20
+    expect reply.bytes().ends_with("Goodbye.\n") and reply.is_closed()
+    expect receive(crowd[0]) == "Ann leaves the village.\n"
   })
 }
 

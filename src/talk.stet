@@ -58,12 +58,15 @@ pub fn handle_connection(edit connection: listener.Connection) {
 
 fn has_output(name: Str) -> Bool { shared_state.read(Shared, state => state.has_output(name)) }
 
-// Sends what's in the player's outbox. Returns false if the connection should now end.
+// Sends a batch from the player's outbox. If that's closed, sends all of it, and returns false.
 fn send_output(edit connection: listener.Connection, name: Str) -> Bool {
-  output = shared_state.change(Shared, (state, _) => state.take_output(name))
-  connection.send(output.text)
-  connection.mark_idle()
-  not output.is_last
+  loop {
+    output = shared_state.change(Shared, (state, _) => state.take_output(name))
+    connection.send(output.text)
+    connection.mark_idle()
+    if not output.is_closed { return true }
+    if not has_output(name) { return false }
+  }
 }
 
 // Asks until the client gives a name that's valid and free.

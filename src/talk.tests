@@ -10,7 +10,7 @@ test "an outbox has room for a burst from every player" with Shared = game.new(1
   var wishes = 0
   while has_output(name) {
     output = shared_state.change(Shared, (state, _) => state.take_output(name))
-    expect not output.is_last
+    expect not output.is_closed
     wishes += output.text.count("calls through the well")
   }
 

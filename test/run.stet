@@ -74,7 +74,7 @@ fn main() {
   for client in clients { client.add("wish {message}\n".bytes) }
   _ = tasks.map(clients, client => read_until(client, message, max_players).size)
 
-  // This is more than a burst, and each player is sent seven times what an outbox holds.
+  // This is more than a burst, so some of it waits for a turn.
   flood_size = 25
   flood = "wish {message[1..]}#\n".repeat(flood_size)
   for client in clients { client.add(flood.bytes) }
