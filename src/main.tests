@@ -397,6 +397,21 @@ test "a flood of commands is slowed to five a second, and none is lost" {
   })
 }
 
+test "a player who quits and comes back doesn't get another burst" {
+  with_server(() => {
+    join(["bob"])
+    start = Clock.monotonic()
+    for _ in 0..5 {
+      _ = write_bytes_until("eve", "eve\n{"say hi\n".repeat(18)}quit\n", 1m, it => it.is_closed())
+      close("eve")
+    }
+
+    allowed = 20 + (Clock.monotonic() - start).ms() / 200
+    expect receive("bob").count("Eve says: hi") == 90
+    expect 90 <= allowed
+  })
+}
+
 // Returns a different name for each number from 0 to 255.
 fn guest_name(number: Int) -> Text {
   letters = "abcdefghijklmnop"
