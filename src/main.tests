@@ -412,6 +412,47 @@ test "a player who quits and comes back doesn't get another burst" {
   })
 }
 
+type Repeats = Int where 0 <= it <= 30
+type Ending = quit | overlong_line | hang_up
+
+// A client joins this many times, and says this many lines each time.
+data Visits { times: Repeats, lines: Repeats, ending: Ending }
+
+// Has a client come, talk and go. Returns what Bob heard, if it took that to tell that they'd gone.
+fn visit(name: Str, lines: Int, ending: Ending) -> Text {
+  last_line = match ending {
+    :quit => "quit\n"
+    :overlong_line => "{"a".repeat(600)}\n"
+    :hang_up => ""
+  }
+
+  _ = write_bytes_until("visitor", "{name}\n{"say psst\n".repeat(lines)}{last_line}", 1m, it => {
+    it.is_closed() or (ending is :hang_up and it.bytes().contains("Welcome"))
+  })
+
+  close("visitor")
+  if ending is not :hang_up { return "" }
+  write_bytes_until("bob", "", 1m, it => it.bytes().contains("{name} leaves")).bytes().utf8_lossy()
+}
+
+test "one client at a time keeps to the pace, however it comes and goes" (plan: [Visits; 2]) {
+  with_server(() => {
+    join(["bob"])
+    start = Clock.monotonic()
+    var heard = ""
+    for at, visits in plan {
+      for _ in 0..visits.times {
+        heard.add(visit(if at == 0 { "Eve" } else { "Ivy" }, visits.lines, visits.ending))
+      }
+    }
+
+    allowed = 20 + (Clock.monotonic() - start).ms() / 200
+    heard.add(receive("bob"))
+    expect heard.count("arrives") == plan.sum(visits => visits.times)
+    expect heard.count("arrives") + heard.count("psst") <= allowed
+  })
+}
+
 // Returns a different name for each number from 0 to 255.
 fn guest_name(number: Int) -> Text {
   letters = "abcdefghijklmnop"
@@ -468,7 +509,6 @@ table Typed | line: Str {
   blank     | ""
 }
 
-type Repeats = Int where 0 <= it <= 30
 type Millis = Int where 0 <= it <= 1000
 
 // So only a player's own slowness in reading can put them behind.
