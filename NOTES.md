@@ -30,5 +30,6 @@
 - Everyone in a version hears its actions, consequences and `say`, and everyone hears a `wish`, wherever they stand.
 - A name is 1 to 16 ASCII letters, in any case, and is free again when its player leaves. A client that is silent for a minute before giving one is dropped, but a player may stay silent for good.
 - A line with a control character is refused. One over 512 bytes ends the connection.
-- After a burst of 20, a player's commands are slowed to 5 a second. A player is dropped if they fall 4 MB behind, or if a send to them is stuck for a minute.
+- After a burst of 20, a player's commands are slowed to 5 a second, and joining counts as one. A new connection takes over the allowance of the last one that ended, so reconnecting gains nothing.
+- A player is dropped if they fall 4 MB behind, or if a send to them is stuck for a minute.
 - At most 256 clients are connected at once.

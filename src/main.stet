@@ -6,6 +6,7 @@ import shared_state
 import tasks
 import server/listener
 import ./game { Shared }
+import ./pace { Allowances, Pace }
 import ./talk
 import ./world { VersionLimit }
 
@@ -23,7 +24,7 @@ data Options is cli.Cli {
 fn main() {
   options = cli.read<Options>("heads-town")
   seed = options.seed else Random.bytes(8).load_le64(0)
-  with Shared = game.new(options.max_versions, seed) {
+  with Shared = game.new(options.max_versions, seed), Pace = Allowances() {
     has_listened = listener.serve(
       options.listen.host,
       options.listen.port,

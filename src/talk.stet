@@ -1,20 +1,17 @@
 // Handles one connection: it asks for a name, and then reads commands and sends the player's
 // outbox.
 import net
-import rate_limit { Bucket, BucketLimit }
 import shared_state
 import tasks
 import server/listener
 import ./command
 import ./game { Shared }
 import ./outbox
+import ./pace { Turns }
 import ./prose
 
 const max_line_size = 512
 const max_players = 256
-
-// Without this, one client could talk faster than the others read, and get them disconnected.
-const pace = BucketLimit { n: 5, per: 1s, burst: 20 }
 
 pub const options: listener.Options = listener.Options {
   max_connections: max_players,
@@ -32,9 +29,9 @@ fn leave(name: Str) {
 
 pub fn handle_connection(edit connection: listener.Connection) {
   connection.send("{prose.greeting}\n")
-  seat = take_seat(edit connection)
+  turns = Turns()
+  seat = take_seat(edit connection, turns)
   connection.idle_timeout = forever  // A player may only listen. TCP keepalive drops a dead one.
-  var turns = Bucket.full(pace, Clock.monotonic())
   while send_output(edit connection, seat.name) {
     line = connection.read_line_or(
       max_line_size,
@@ -45,7 +42,7 @@ pub fn handle_connection(edit connection: listener.Connection) {
     if line.trim().is_empty() { continue }
 
     // News goes on while a command waits, or it would pile up and count against the player.
-    while turns.try_take(pace, Clock.monotonic()) is :wait(delay) {
+    while turns.try_take() is :wait(delay) {
       connection.flush()
       if listener.is_draining() { fail listener.EndReason.draining }
       _ = connection.wait_for(outbox.filled(seat.name), delay, () => has_output(seat.name))
@@ -70,12 +67,17 @@ fn send_output(edit connection: listener.Connection, name: Str) -> Bool {
 }
 
 // Asks until the client gives a name that's valid and free.
-fn take_seat(edit connection: listener.Connection) -> Seat {
+fn take_seat(edit connection: listener.Connection, turns: Turns) -> Seat {
   loop {
     connection.mark_idle()
     name = command.parse_name(connection.read_line(max_line_size)) else {
       connection.send("A name is 1 to {command.max_name_size} letters. What's your name?\n")
       continue
+    }
+
+    // Everyone hears of an arrival, so it takes a turn.
+    while turns.try_take() is :wait(delay) {
+      if tasks.sleep(delay) is not :woke { fail listener.EndReason.draining }
     }
 
     if shared_state.change(Shared, (state, tx) => state.join(edit tx, name)) {
