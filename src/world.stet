@@ -290,6 +290,22 @@ pub fn World.toss(edit self, title: Title, question: Question, to_heads: Set<Tex
       }
   }
 
+  // An outcome's name was free, and a merger names the version that its outcome matched.
+  claim if succeeds {
+    every outcome in [result.heads, result.tails] {
+      outcome == title or not (old @versions).has(outcome)
+    }
+  }
+
+  claim if succeeds {
+    every merger in result.mergers {
+      (merger.gone == result.heads or merger.gone == result.tails)
+        and not @versions.has(merger.gone)
+        and @versions.get(merger.into)
+          == if merger.gone == result.heads { if_heads } else { if_tails }
+    }
+  }
+
   claim same_names(old @players, @players) and same_places(old @players, @players)
   claim if succeeds {
     every name, player in old @players {
