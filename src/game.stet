@@ -7,7 +7,7 @@ import ./lore { Action }
 import ./mayor { Mayor }
 import ./outbox { Outbox, Output }
 import ./prose
-import ./world { Merger, Player, Title, VersionLimit, World, same_names, same_places }
+import ./world { Merger, Player, Title, VersionLimit, World, includes, same_names, same_places }
 
 pub shared port Shared = SharedState<Game>
 
@@ -61,8 +61,10 @@ pub fn Game.run(edit self, edit tx: Tx, name: Str, order: Command) {
     other == name or @world.players[other].place == player.place
   }
 
-  // Only an action or a toss changes a village, and an action that nothing stops is done.
-  claim order is (:act(_) | :toss) or identical(@world.versions, was.versions)
+  // Only an action or a toss changes a village, and one that nothing stops is done.
+  spec is_tossed = order is :toss and was.players[name].place == :square and not was.is_at_limit()
+  claim is_tossed or order is :act(_) or identical(@world.versions, was.versions)
+  claim if is_tossed { World.toss returned _ }
   claim if order is :act(action) {
     @world.village_of(name)
       == if was.village_of(name).obstacle(action, was.players[name].place) is none {
@@ -73,7 +75,6 @@ pub fn Game.run(edit self, edit tx: Tx, name: Str, order: Command) {
   }
 
   // The mayor's wait starts again at a toss or a merge, and no other command affects it.
-  spec is_tossed = order is :toss and was.players[name].place == :square and not was.is_at_limit()
   claim @mayor.chimes_waited
     == if is_tossed or @world.versions.size < was.versions.size {
       0
@@ -172,10 +173,19 @@ fn Game.toss(edit self, edit tx: Tx, title: Title) {
   @celebrate(edit tx, division.mergers)
 }
 
+spec fn is_one_chime_on(before: World, after: World) -> Bool {
+  every _, village in before.versions { includes(after.versions, village.after_chime()) }
+}
+
 pub fn Game.chime(edit self, edit tx: Tx) {
   spec was = old @world
   spec is_due = mayor.is_toss_due(old @mayor, was)
   claim same_names(was.players, @world.players) and same_places(was.players, @world.players)
+
+  // Time moves on by one chime in every version, even if nobody is playing or a toss follows.
+  claim before Game.toss(game, _, _) { is_one_chime_on(was, game.world) }
+  claim World.toss returned _ or is_one_chime_on(was, @world)
+
   claim every name, _ in was.players {
     is_due or @world.village_of(name) == was.village_of(name).after_chime()
   }

@@ -172,6 +172,15 @@ test "a version carries on when its last player leaves, and a newcomer moves in"
   })
 }
 
+test "consequences come even while nobody is playing" {
+  with_server(() => {
+    join(["ann"])
+    _ = send("ann", "go mill\nopen sluice\nquit")
+    wait_chimes(3)
+    expect send("bob", "bob\ngo meadow").contains("The meadow is flooded.")
+  })
+}
+
 test "the server lists the differences that remain" {
   with_server(() => {
     divide_ann_and_bob()

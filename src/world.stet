@@ -36,7 +36,7 @@ spec fn all_consistent(versions: Map<Title, Village>) -> Bool {
   every _, village in versions { is_consistent(village) }
 }
 
-spec fn includes(versions: Map<Title, Village>, village: Village) -> Bool {
+pub spec fn includes(versions: Map<Title, Village>, village: Village) -> Bool {
   any _, candidate in versions { candidate == village }
 }
 
