@@ -10,7 +10,7 @@ pub shared port Pace = Allowances { lend, take_back, try_take }
 // client gains no turns by reconnecting.
 pub type Allowances { buckets: List<Bucket> = [], spare: List<Int> = [] }
 
-// One connection's hold on a bucket.
+// One connection's hold on a bucket. No bucket is ever removed, so `at` is always in range.
 pub unique type Turns { at: Int } cleanup Pace.take_back(at)
 
 pub fn Allowances.new() -> Allowances { Allowances {} }
