@@ -1,21 +1,8 @@
 # Notes
 
 ## Open questions
-- **Should one address be limited to a few players?** Here each open connection is a player with a pace of its
-  own, so a household or a class can share an address. But so can one troublemaker. With 127 connections they can
-  send everyone 350 KB a second, which got a player who read 125 KB a second dropped within a minute. They can
-  also sit in seats for good. A limit for each address would stop that, and would turn away a large group.
-- **Does time pass by itself?** The spec doesn't say. Here one clock chimes in all the versions at once, so a
-  chain of consequences goes on even where nobody lives.
-- **When do two pending consequences match?** Here, when they are the same consequence and are due at the same chime.
-- **Is an object that a player carries part of the player?** Here nobody holds anything. Carrying a thing puts it
-  down at its new place in the same move, so no difference can hide in a pocket.
-- **Should `--chime` have a minimum?** Here it has none. Rule 7 counts on a player having time for one action,
-  which is two commands, in each chime. Commands are slowed to 5 a second, so with a chime under 0.4 s the mayor
-  may toss faster than a lone player can merge. A bot at that pace, starting from 4 versions, won 10 of 10
-  simulated games at 50 ms, 8 at 20 ms and none at 5 ms. A person needs far longer, so a minimum that suits people
-  would rule out fast games for bots and tests.
-- **Should the game outlive the server?** Here it doesn't. A restart begins with a whole village.
+- **Which player is the one who can win a fair alone?** The ticket doesn't say. Here it's any of those who are playing
+  when it opens, while the others do nothing or leave. Someone who joins or reconnects later has no such promise.
 
 ## Rules that must always hold
 1. Two villages merge only when all their objects and pending consequences match. Where the players stand doesn't count.
@@ -24,12 +11,18 @@
 4. I live in exactly one version, from when I join until I leave.
 5. Both outcomes of a toss carry on. There are never more versions than the limit, and tosses pause at it.
 6. The list of differences is the truth: it has everything that keeps two villages apart, and nothing else.
-7. The game can always be won, even by one player alone.
+7. The game can always be won, even by one player alone, if a chime is 0.4 s or longer.
+8. The mayor never opens a fair that can't be won: one player alone, with one action a chime, can win it in time.
+9. A fair is won exactly when the village is whole, at rest and as requested, in time.
+10. The record shows only real wins, and never gets worse.
 
 ## Other rules
+- One clock chimes in all the versions at once, even where nobody lives. A chime may be as short as the host likes.
+- Two pending consequences match when they are the same consequence and are due at the same chime.
+- Nobody holds anything. Carrying a thing puts it down at its new place in the same move.
 - A toss divides one version, and deals its players evenly and at random. One who is alone follows the coin.
 - The mayor only asks a question whose answers would differ. An outcome that matches another version merges with it at once.
-- The mayor tosses unasked 6 chimes after the last toss or merge if the village is whole, and 48 if it's divided, in the version of a random player. That wait starts again while tosses are paused or nobody is playing. It belongs to no village, so it's never a difference.
+- The mayor tosses unasked 6 chimes after the last toss or merge if the village is whole, and 48 if it's divided, in the version of a random player. That wait starts again while tosses are paused, nobody is playing or a fair is on, and when a fair ends. It belongs to no village, so it's never a difference.
 - The outcomes of a toss are Heads Town and Tails Town, with the lowest number that's free from the second pair on. A village that a player's action makes match another takes the other's name.
 - A version carries on when its last player leaves. A newcomer starts in the square of the version with the fewest players, and so does a player who reconnects.
 - A player has to stand where a thing is to act on it, and ends up where the thing does. Walking takes no time.
@@ -38,4 +31,17 @@
 - A blank line is ignored, and isn't a command. A line with a control character is refused. One over 512 bytes ends the connection.
 - After a burst of 20, a player's commands are slowed to 5 a second, and joining counts as one. A new connection takes over the allowance of the last one that ended, so reconnecting gains nothing.
 - A player is dropped if they fall 4 MB behind, or if a send to them is stuck for a minute.
-- At most 256 clients are connected at once.
+- At most 256 clients are connected at once, with no limit for each address.
+
+## Fairs
+- With no fair on, `fair` opens one. It needs the square, and then a whole village, which needn't be at rest.
+- The server has one level. It's 1 at first, and goes up by one with each win, to 5 at most. A restart forgets it, and the record.
+- A fair of level L lasts 30 + 15L chimes, even if nobody is playing. It has L random requests, each a state of a different thing and none true just before the opening. They're listed in the order of `differences`.
+- After the notice, the mayor tosses L times, each in the version of a random player. Tosses that the limit stops are skipped for good.
+- The first chime may come at once, so winning alone never depends on acting before it.
+- During a fair, `fair` shows the notice anywhere, marked for the reader's own version, and a newcomer gets it after their surroundings. The mayor doesn't toss, asked or unasked.
+- Everyone is reminded with 30, 15 and 5 chimes left, unless that chime wins the fair.
+- A fair is won after the first action or chime that meets it, and the last chime counts. One that's won before its first chime took 0 chimes. Won or closed, the villages and players stay as they are.
+- A reminder or the end of a fair comes after the step's other news. A fair belongs to no village, so it's never a difference and never delays a merge.
+- The record has each level's quickest win, with all who were playing at that moment. A tie keeps the earlier win.
+- News that the village is whole again suggests a fair, unless one is on. A fair is still on during the step that ends it.
