@@ -4,7 +4,7 @@ import random { Rng }
 import shared_state { SharedState, Table, Tx, Visitor }
 import ./command { Command }
 import ./lore { Action }
-import ./mayor { Mayor }
+import ./mayor { Mayor, Toss }
 import ./outbox { Outbox, Output }
 import ./prose
 import ./world { Merger, Player, Title, VersionLimit, World, includes, same_names, same_places }
@@ -144,30 +144,24 @@ fn Game.ask_for_toss(edit self, edit tx: Tx, name: Str) {
 }
 
 fn Game.toss(edit self, edit tx: Tx, title: Title) {
-  // The question is one whose answers differ in the version that it divides.
-  claim before World.toss(world, divided, question, _) {
-    divided == title
-      and world.versions[title].after(question.heads) != world.versions[title].after(question.tails)
-  }
+  @carry_out(edit tx, mayor.toss(edit @luck, @world, title))
+}
 
-  was_whole = @world.is_whole()
-  before = @world.versions[title]
-  residents = @world.residents(title)
-  question = mayor.pick_question(edit @luck, before)
-  to_heads = mayor.pick_heads(edit @luck, residents)
-  division = @world.toss(title, question, to_heads)
+fn Game.carry_out(edit self, edit tx: Tx, toss: Toss) {
+  Toss { before, title, question, to_heads, division, after } = toss
+  @world = after
   @mayor.start_waiting()
 
   for name in @outboxes.keys() {
     side = if to_heads.has(name) { division.heads } else { division.tails }
-    news = if residents.has(name) {
-      prose.toss_news(before, question, side)
+    news = if before.home_of(name) == title {
+      prose.toss_news(before.versions[title], question, side)
     } else {
       prose.distant_toss(title, division)
     }
 
     @tell(edit tx, name, news)
-    if was_whole { @tell(edit tx, name, prose.first_steps) }
+    if before.is_whole() { @tell(edit tx, name, prose.first_steps) }
   }
 
   @celebrate(edit tx, division.mergers)

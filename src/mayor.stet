@@ -2,7 +2,7 @@
 import random { Rng }
 import ./lore { Question }
 import ./village { Village }
-import ./world { Title, World }
+import ./world { Division, Title, World }
 
 // How many chimes the mayor waits before a toss that nobody asked for. The longer wait leaves time
 // to undo the last toss.
@@ -68,4 +68,29 @@ pub fn pick_question(edit luck: Rng, village: Village) -> Question {
 pub fn pick_heads(edit luck: Rng, residents: [Text]) -> Set<Text> {
   count = (residents.size + luck.below(2)) / 2
   Set.of(luck.sample(residents, count))
+}
+
+// A toss, with the world before and after it.
+pub data Toss {
+  before: World,
+  title: Title,
+  question: Question,
+  to_heads: Set<Text>,
+  division: Division,
+  after: World,
+}
+
+// Works out a toss in this version. It isn't yet part of the game, and nobody has been told.
+pub fn toss(edit luck: Rng, before: World, title: Title) -> Toss {
+  // The question is one whose answers differ in the version that it divides.
+  claim before World.toss(world, divided, question, _) {
+    divided == title
+      and world.versions[title].after(question.heads) != world.versions[title].after(question.tails)
+  }
+
+  question = pick_question(edit luck, before.versions[title])
+  to_heads = pick_heads(edit luck, before.residents(title))
+  var after = before
+  division = after.toss(title, question, to_heads)
+  Toss { before, title, question, to_heads, division, after }
 }
