@@ -11,6 +11,7 @@ pub type Command =
   | go(Place)
   | act(Action)
   | toss
+  | fair
   | say(Text)
   | wish(Text)
   | who
@@ -58,6 +59,7 @@ pub fn parse(line: [u8]) -> Command fails Mistake {
     ["go", place] => :go(Place.from_name(place) else fail Mistake.no_place)
     ["go", ..] => fail Mistake.no_place
     ["toss"] | ["toss", "coin"] => :toss
+    ["fair"] => :fair
     ["who"] => :who
     ["quit"] => :quit
     else => fail Mistake.unknown

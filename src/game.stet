@@ -3,8 +3,10 @@
 import random { Rng }
 import shared_state { SharedState, Table, Tx, Visitor }
 import ./command { Command }
+import ./fair { FairNews, Fairground }
 import ./lore { Action }
 import ./mayor { Mayor, Toss }
+import ./opening
 import ./outbox { Outbox, Output }
 import ./prose
 import ./world { Merger, Player, Title, VersionLimit, World, includes, same_names, same_places }
@@ -14,6 +16,7 @@ pub shared port Shared = SharedState<Game>
 pub type Game {
   world: World,
   mayor: Mayor = Mayor(),
+  fairground: Fairground = Fairground(),
   luck: Rng,
   outboxes: Table<Text, Outbox> = Table(),
 }
@@ -32,6 +35,9 @@ pub fn Game.join(edit self, edit tx: Tx, name: Str) -> Bool {
   @outboxes.put(name, Outbox())
   @tell(edit tx, name, "Welcome, {name}. Type help to see what you can do.")
   @tell(edit tx, name, prose.surroundings(@world, name))
+  if @fairground.fair is some(fair) {
+    @tell(edit tx, name, prose.notice(fair, @world.village_of(name)))
+  }
 
   others = @outboxes.keys().filter(other => other != name)
   @tell_all(edit tx, others, "{name} arrives in {prose.town_in(@world, @world.home_of(name))}.")
@@ -91,8 +97,12 @@ pub fn Game.run(edit self, edit tx: Tx, name: Str, order: Command) {
       @world.walk(name, place)
       @tell(edit tx, name, prose.surroundings(@world, name))
     }
-    :act(action) => @act(edit tx, name, action)
+    :act(action) => {
+      @act(edit tx, name, action)
+      @proclaim(edit tx, @fairground.hear_action(@world))
+    }
     :toss => @ask_for_toss(edit tx, name)
+    :fair => @ask_for_fair(edit tx, name)
     :say(message) => @tell_all(edit tx, @neighbors(name), "{name} says: {message}")
     :wish(message) => @wish(edit tx, name, message)
     :who => @tell(edit tx, name, prose.census(@world))
@@ -130,8 +140,10 @@ fn Game.wish(edit self, edit tx: Tx, name: Str, message: Str) {
 }
 
 fn Game.ask_for_toss(edit self, edit tx: Tx, name: Str) {
-  if @world.players[name].place != :square {
-    return @tell(edit tx, name, "The mayor is in the square. Try: go square")
+  if @world.players[name].place != :square { return @tell(edit tx, name, prose.mayor_is_elsewhere) }
+
+  if @fairground.is_busy() {
+    return @tell(edit tx, name, "The mayor is busy with the fair.")
   }
 
   @toss(edit tx, @world.home_of(name)) catch _ {
@@ -165,6 +177,33 @@ fn Game.carry_out(edit self, edit tx: Tx, toss: Toss) {
   }
 
   @celebrate(edit tx, division.mergers)
+}
+
+fn Game.ask_for_fair(edit self, edit tx: Tx, name: Str) {
+  if @fairground.fair is some(fair) {
+    @tell(edit tx, name, prose.notice(fair, @world.village_of(name)))
+  } else if @world.players[name].place != :square {
+    @tell(edit tx, name, prose.mayor_is_elsewhere)
+  } else if not @world.is_whole() {
+    @tell(edit tx, name, "The village must be whole first. Try: differences")
+  } else {
+    @open_fair(edit tx, name)
+  }
+}
+
+fn Game.open_fair(edit self, edit tx: Tx, name: Str) {
+  plan = opening.plan(edit @luck, @world, @fairground.level)
+  @fairground.open(plan.fair)
+  @tell_all(edit tx, @outboxes.keys(), "*** {name} opens fair {plan.fair.level}.")
+  @tell_all(edit tx, @outboxes.keys(), prose.notice(plan.fair, @world.village_of(name)))
+  for toss in plan.tosses { @carry_out(edit tx, toss) }
+}
+
+// Tells everyone any news of the fair. If it has ended, the mayor's wait starts again.
+fn Game.proclaim(edit self, edit tx: Tx, news: FairNews?) {
+  known = news else return
+  @tell_all(edit tx, @outboxes.keys(), prose.fair_news(known))
+  if not @fairground.is_busy() { @mayor.start_waiting() }
 }
 
 spec fn is_one_chime_on(before: World, after: World) -> Bool {
@@ -206,6 +245,9 @@ pub fn Game.chime(edit self, edit tx: Tx) {
 
   mergers = @world.chime()
   @celebrate(edit tx, mergers)
+
+  // The mayor doesn't wait to toss during a fair, even at the chime that ends it.
+  if @fairground.is_busy() { return @proclaim(edit tx, @fairground.hear_chime(@world)) }
 
   // A merge has just begun the mayor's wait again, and this chime is no part of the new one.
   if mergers.is_empty() and @mayor.hear_chime(@world) {

@@ -6,7 +6,7 @@ import server/scenarios { checkpoint, close, send_sigterm, wait, write_bytes, wr
 with scenarios
 
 // The clock is slow, so that it only chimes when a test waits for it.
-fn with_server(max_versions: Int = 4, scenario: fn()) {
+fn with_server(max_versions: Int = 4, seed: Str = "1", scenario: fn()) {
   limit = "{max_versions}"
   scenarios.run(
     main,
@@ -16,7 +16,7 @@ fn with_server(max_versions: Int = 4, scenario: fn()) {
       "--chime",
       "1m",
       "--seed",
-      "1",
+      seed,
       "--max-versions",
       limit,
     ],
@@ -325,6 +325,144 @@ test "the mayor's wait starts again while nobody is playing" {
   })
 }
 
+test "opening a fair needs the square, and then a whole village" {
+  with_server(() => {
+    join(["ann"])
+    _ = send("ann", "go mill")
+    expect send("ann", "fair") == "The mayor is in the square. Try: go square\n"
+    _ = send("ann", "go square\ntoss")
+    expect send("ann", "fair") == "The village must be whole first. Try: differences\n"
+    expect send("ann", "go mill\nfair").ends_with("\nThe mayor is in the square. Try: go square\n")
+    expect send("ann", "go square\ntoss").contains("tosses the coin")
+  })
+}
+
+// With this seed, the first fair asks for a flood.
+const flood_seed = "11"
+
+test "a fair opens with its notice and a toss, and the mayor is then busy, even at the limit" {
+  with_server(max_versions: each(2, 4), seed: flood_seed, () => {
+    join(["ann", "bob"])
+    opening = """
+      *** Ann opens fair 1.
+      Fair 1 closes in 45 chimes. The mayor wants one village, at rest, where:
+        the meadow is flooded (not yet)
+      "Shall we pay for firewood, or have the vicar's lawn mown?" asks the mayor, and tosses the coin. The village divides.
+
+      """
+    expect send("ann", "fair").starts_with("{opening}Heads! You are in Heads Town")
+    expect receive("bob").starts_with("{opening}Tails! You are in Tails Town")
+    expect send("bob", "who") == "Heads Town: Ann\nTails Town: Bob\n"
+    expect send("bob", "toss") == "The mayor is busy with the fair.\n"
+    expect send("bob", "go mill\ntoss").ends_with("\nThe mayor is in the square. Try: go square\n")
+    expect receive("ann") == ""
+  })
+}
+
+test "of players who ask for a fair at once, one opens it, and the rest are shown the notice" {
+  with_server(() => {
+    players = ["ann", "bob", "cy", "di"]
+    join(players)
+    replies = simulate(only: [], () => tasks.map(players, player => send(player, "fair")))
+    heard = List.filled_by(players.size, at => replies[at] + receive(players[at]))
+    expect heard.all(it => it.count("opens fair") == 1 and it.count("tosses the coin") == 1)
+    expect heard.sum(it => it.count("Fair 1 closes in 45 chimes.")) == 4 + 3
+  })
+}
+
+// Ann and Bob open a fair, undo its toss, and open the sluice. This returns just after the flood.
+fn flood_at(chime: Int) {
+  join(["ann", "bob"])
+  _ = send("ann", "fair\ngo bakery\ndouse oven\ngo square")
+  _ = send("bob", "go garden\nlead goat to meadow\ngo garden")
+  wait_chimes(4)
+  _ = send("ann", "gather bees\ngo mill")
+  expect send("bob", "plant cabbages").ends_with("The mayor looks thoughtfully at the coin.\n")
+  wait_chimes(chime - 7)
+  _ = send("ann", "open sluice\ngo square")
+  wait_chimes(3)
+  expect receive("ann").contains("Dong! The meadow floods.")
+  expect not receive("bob").contains("tosses the coin")
+}
+
+const wilting = "Dong! The chewed cabbages wilt. The vicar says a short word.\n"
+
+test "a fair is won once the village is at rest, and the next one is harder" {
+  with_server(seed: flood_seed, () => {
+    flood_at(20)
+    expect send("bob", "fair") == """
+      Fair 1 closes in 25 chimes. The mayor wants one village, at rest, where:
+        the meadow is flooded (yes)
+
+      """
+    wait_chimes(6)
+    for player in ["ann", "bob"] { expect not receive(player).contains("***") }
+    wait_chimes(1)
+    for player in ["ann", "bob"] {
+      expect receive(player) == "{wilting}*** Fair 1 is won in 27 chimes!\n"
+    }
+
+    next = send("ann", "fair")
+    expect next.starts_with("*** Ann opens fair 2.\nFair 2 closes in 60 chimes.")
+    expect next.count("(not yet)") == 2
+  })
+}
+
+test "a fair can be won at its last chime, and the mayor's wait then starts again" {
+  with_server(seed: flood_seed, () => {
+    flood_at(38)
+    wait_chimes(6)
+    expect send("ann", "fair").contains("\nFair 1 closes in 1 chime. The mayor")
+    wait_chimes(1)
+    expect receive("ann") == "{wilting}*** Fair 1 is won in 45 chimes!\n"
+    expect_toss_in(6, "ann")
+  })
+}
+
+test "a fair closes if the village comes to rest a chime too late, and the level stays" {
+  with_server(seed: flood_seed, () => {
+    flood_at(39)
+    wait_chimes(5)
+    expect not receive("ann").contains("***")
+    wait_chimes(1)
+    expect receive("ann") == "*** Fair 1 has closed, and the mayor is disappointed.\n"
+    wait_chimes(1)
+    expect receive("ann") == wilting
+    expect send("ann", "fair").starts_with("*** Ann opens fair 1.\n")
+  })
+}
+
+test "a fair's time runs while nobody plays, and the mayor only begins to wait when it closes" {
+  with_server(seed: flood_seed, () => {
+    flood_at(20)
+    wait_chimes(7)
+    _ = send("bob", "quit")
+    expect send("ann", "fair").contains("*** Ann opens fair 2.\n")
+    wait_chimes(10)
+    _ = send("ann", "quit")
+    close("ann")
+    wait_chimes(10)
+    (welcome, notice) = send("ann", "ann").cut_text("Fair 2 closes in 40 chimes.")
+    expect welcome.contains("You are in the square") and notice?.lines().size == 3
+
+    var heard = List<(Int, Text)>()
+    for chime in 21..=60 {
+      wait_chimes(1)
+      news = receive("ann")
+      if not news.is_empty() { heard.push((chime, news)) }
+    }
+
+    expect heard == [
+      (30, "The fair closes in 30 chimes.\n"),
+      (45, "The fair closes in 15 chimes.\n"),
+      (55, "The fair closes in 5 chimes.\n"),
+      (60, "*** Fair 2 has closed, and the mayor is disappointed.\n"),
+    ]
+    expect send("ann", "who").lines().size == 3
+    expect_toss_in(48, "ann")
+  })
+}
+
 test "a name has to be valid and free, and a dropped connection frees it" {
   with_server(() => {
     join(["ann"])
@@ -376,7 +514,7 @@ test "help lists the commands" {
   with_server(() => {
     join(["ann"])
     expect send("ann", "help").lines().map(line => "{line.cut(' ').0}")
-      == ["look", "go", "differences", "say", "wish", "who", "toss", "almanac", "quit"]
+      == ["look", "go", "differences", "say", "wish", "who", "toss", "fair", "almanac", "quit"]
   })
 }
 

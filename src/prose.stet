@@ -1,4 +1,5 @@
 // What players read. Each text leaves out its last line ending.
+import ./fair { Fair, FairNews }
 import ./lore { Consequence, Question }
 import ./village { Obstacle, Village }
 import ./world { Division, Merger, Title, World }
@@ -18,6 +19,7 @@ pub const help = """
   wish MESSAGE   in the square, speak down the well to every version
   who            list the versions, and who lives in each
   toss           in the square, ask the mayor to settle something
+  fair           in the square, open a fair, or anywhere, read what the one that's on asks for
   almanac        read what leads to what
   quit           leave the game
   """
@@ -146,6 +148,28 @@ pub fn distant_reunion(merger: Merger) -> Text {
 }
 
 pub const whole_again = "*** The village is whole again! The mayor looks thoughtfully at the coin."
+
+pub const mayor_is_elsewhere = "The mayor is in the square. Try: go square"
+
+// Lists a fair's requests, and whether each is true in the reader's village.
+pub fn notice(fair: Fair, village: Village) -> Text {
+  var lines: List<Text> = [
+    "Fair {fair.level} closes in {chimes(fair.chimes_left())}. The mayor wants one village, at rest, where:",
+  ]
+  for request in fair.requests {
+    lines.push("  {request.text} ({if village.has(request) { "yes" } else { "not yet" }})")
+  }
+
+  lines.join("\n")
+}
+
+pub fn fair_news(news: FairNews) -> Text {
+  match news {
+    :reminder(fair) => "The fair closes in {chimes(fair.chimes_left())}."
+    :won(fair) => "*** Fair {fair.level} is won in {chimes(fair.age)}!"
+    :closed(fair) => "*** Fair {fair.level} has closed, and the mayor is disappointed."
+  }
+}
 
 pub fn refusal(obstacle: Obstacle) -> Text {
   match obstacle {
