@@ -12,6 +12,7 @@ pub type Command =
   | act(Action)
   | toss
   | fair
+  | record
   | say(Text)
   | wish(Text)
   | who
@@ -60,6 +61,7 @@ pub fn parse(line: [u8]) -> Command fails Mistake {
     ["go", ..] => fail Mistake.no_place
     ["toss"] | ["toss", "coin"] => :toss
     ["fair"] => :fair
+    ["record"] => :record
     ["who"] => :who
     ["quit"] => :quit
     else => fail Mistake.unknown

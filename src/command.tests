@@ -30,5 +30,6 @@ expect parse("walk to the orchard") == :go(:orchard)
 expect parse("take goat to garden") == :act(:goat_to_garden)
 expect parse("toss the coin") == :toss
 expect parse("Fair") == :fair
+expect parse("record") == :record
 expect parse("l") == :look
 expect parse("compare") == :differences

@@ -103,6 +103,7 @@ pub fn Game.run(edit self, edit tx: Tx, name: Str, order: Command) {
     }
     :toss => @ask_for_toss(edit tx, name)
     :fair => @ask_for_fair(edit tx, name)
+    :record => @tell(edit tx, name, prose.record(@fairground.record))
     :say(message) => @tell_all(edit tx, @neighbors(name), "{name} says: {message}")
     :wish(message) => @wish(edit tx, name, message)
     :who => @tell(edit tx, name, prose.census(@world))

@@ -328,6 +328,7 @@ test "the mayor's wait starts again while nobody is playing" {
 test "opening a fair needs the square, and then a whole village" {
   with_server(() => {
     join(["ann"])
+    expect send("ann", "record") == "No fair has been won yet.\n"
     _ = send("ann", "go mill")
     expect send("ann", "fair") == "The mayor is in the square. Try: go square\n"
     _ = send("ann", "go square\ntoss")
@@ -402,6 +403,7 @@ test "a fair is won once the village is at rest, and the next one is harder" {
       expect receive(player) == "{wilting}*** Fair 1 is won in 27 chimes!\n"
     }
 
+    expect send("bob", "record") == "Fair 1: 27 chimes (Ann, Bob)\n"
     next = send("ann", "fair")
     expect next.starts_with("*** Ann opens fair 2.\nFair 2 closes in 60 chimes.")
     expect next.count("(not yet)") == 2
@@ -419,6 +421,16 @@ test "a fair can be won at its last chime, and the mayor's wait then starts agai
   })
 }
 
+test "a fair can be won while nobody is playing" {
+  with_server(seed: flood_seed, () => {
+    flood_at(20)
+    for player in ["ann", "bob"] { _ = send(player, "quit") }
+    wait_chimes(7)
+    expect not send("cy", "cy").contains("Fair")
+    expect send("cy", "record") == "Fair 1: 27 chimes (no players)\n"
+  })
+}
+
 test "a fair closes if the village comes to rest a chime too late, and the level stays" {
   with_server(seed: flood_seed, () => {
     flood_at(39)
@@ -428,6 +440,7 @@ test "a fair closes if the village comes to rest a chime too late, and the level
     expect receive("ann") == "*** Fair 1 has closed, and the mayor is disappointed.\n"
     wait_chimes(1)
     expect receive("ann") == wilting
+    expect send("ann", "record") == "No fair has been won yet.\n"
     expect send("ann", "fair").starts_with("*** Ann opens fair 1.\n")
   })
 }
@@ -513,8 +526,10 @@ test "by default the clock chimes every 5 seconds, and tosses pause at 4 version
 test "help lists the commands" {
   with_server(() => {
     join(["ann"])
-    expect send("ann", "help").lines().map(line => "{line.cut(' ').0}")
-      == ["look", "go", "differences", "say", "wish", "who", "toss", "fair", "almanac", "quit"]
+    expect send("ann", "help").lines().map(line => "{line.cut(' ').0}") == [
+      "look", "go", "differences", "say", "wish", "who", "toss", "fair", "record", "almanac",
+      "quit",
+    ]
   })
 }
 

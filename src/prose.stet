@@ -1,5 +1,5 @@
 // What players read. Each text leaves out its last line ending.
-import ./fair { Fair, FairNews }
+import ./fair { Fair, FairNews, Level, Win }
 import ./lore { Consequence, Question }
 import ./village { Obstacle, Village }
 import ./world { Division, Merger, Title, World }
@@ -20,6 +20,7 @@ pub const help = """
   who            list the versions, and who lives in each
   toss           in the square, ask the mayor to settle something
   fair           in the square, open a fair, or anywhere, read what the one that's on asks for
+  record         list the quickest win of each fair
   almanac        read what leads to what
   quit           leave the game
   """
@@ -108,9 +109,10 @@ fn towns(world: World) -> List<Title> {
   world.versions.keys().sorted_by(title => (title.number, title.side is :tails))
 }
 
-fn population(world: World, title: Title) -> Text {
-  residents = world.residents(title)
-  if residents.is_empty() { "no players" } else { residents.join(", ") }
+fn population(world: World, title: Title) -> Text { roll_call(world.residents(title)) }
+
+fn roll_call(names: [Text]) -> Text {
+  if names.is_empty() { "no players" } else { names.join(", ") }
 }
 
 fn due(village: Village, consequence: Consequence) -> Text {
@@ -169,6 +171,14 @@ pub fn fair_news(news: FairNews) -> Text {
     :won(fair) => "*** Fair {fair.level} is won in {chimes(fair.age)}!"
     :closed(fair) => "*** Fair {fair.level} has closed, and the mayor is disappointed."
   }
+}
+
+pub fn record(wins: Map<Level, Win>) -> Text {
+  if wins.is_empty() { return "No fair has been won yet." }
+  wins.keys()
+    .sorted()
+    .map(level => "Fair {level}: {chimes(wins[level].chimes)} ({roll_call(wins[level].players)})")
+    .join("\n")
 }
 
 pub fn refusal(obstacle: Obstacle) -> Text {

@@ -180,3 +180,14 @@ expect Set.of(Consequence.all.map(it => "{promise(it)}")).size == Consequence.al
 
 expect refusal(:lacking(:ladder_at_bakery))
   == "You can only do that when the ladder is at the bakery."
+
+test "the record has a line for each level that has been won, lowest first" {
+  var wins = Map<Level, Win>()
+  wins[5] = Win { chimes: 41, players: ["Ann", "Bob"] }
+  wins[1] = Win { chimes: 1, players: [] }
+  wins[2] = Win { chimes: 0, players: ["Cy"] }
+  expect record(wins)
+    == "Fair 1: 1 chime (no players)\nFair 2: 0 chimes (Cy)\nFair 5: 41 chimes (Ann, Bob)"
+}
+
+expect fair_news(:won(Fair { level: 2, requests: [], age: 1 })) == "*** Fair 2 is won in 1 chime!"
