@@ -267,7 +267,9 @@ fn Game.celebrate(edit self, edit tx: Tx, mergers: [Merger]) {
     @tell_all(edit tx, others, prose.distant_reunion(merger))
   }
 
-  if @world.is_whole() { @tell_all(edit tx, @outboxes.keys(), prose.whole_again) }
+  if not @world.is_whole() { return }
+  @tell_all(edit tx, @outboxes.keys(), prose.whole_again)
+  if not @fairground.is_busy() { @tell_all(edit tx, @outboxes.keys(), prose.challenge) }
 }
 
 pub fn Game.tell(edit self, edit tx: Tx, name: Str, text: Str) { @tell_all(edit tx, [name], text) }

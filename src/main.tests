@@ -203,6 +203,7 @@ test "players who make their villages match are brought together" {
     reunion = """
       *** Heads Town and Tails Town match, and become one. Here now: Ann, Bob.
       *** The village is whole again! The mayor looks thoughtfully at the coin.
+      For a challenge, try: fair
 
       """
     expect send("bob", "go mill\nopen sluice").ends_with(reunion)

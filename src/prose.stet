@@ -151,6 +151,8 @@ pub fn distant_reunion(merger: Merger) -> Text {
 
 pub const whole_again = "*** The village is whole again! The mayor looks thoughtfully at the coin."
 
+pub const challenge = "For a challenge, try: fair"
+
 pub const mayor_is_elsewhere = "The mayor is in the square. Try: go square"
 
 // Lists a fair's requests, and whether each is true in the reader's village.
