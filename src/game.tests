@@ -1,6 +1,7 @@
 // Plays generated games, and checks what each player is told against what happened to them.
-import ./lore { Place, Question }
+import ./lore { Consequence, Fact, Place, Question }
 import ./routes { Atlas, Route }
+import ./solo
 import ./village { Village }
 
 table Person | text: Str {
@@ -323,4 +324,204 @@ test "a lone player wins from the most versions, though the mayor tosses just as
   expect game.world.versions.size == 15
   while game.mayor.chimes_waited < 47 { game.set_up(:chime) }
   expect game.win_alone() == 1
+}
+
+// Has this player make the move that the mayor's rehearsal would, if there is one.
+fn Game.follow_advice(edit self, who: Person) {
+  fair = @fairground.fair else return
+  if not @world.players.has(who.text) { return }
+  if solo.next_action(@world, who.text, fair) is some(action) { @play(:work(who, action)) }
+}
+
+fn Game.type_in(edit self, who: Person, order: Command) -> Text {
+  var tx = Tx.for_test()
+  @run(edit tx, who.text, :go(:square))
+  _ = @take_output(who.text)
+  @run(edit tx, who.text, order)
+  @take_output(who.text).text
+}
+
+// Has this player win the fair that's on, with one action after each chime. Returns what they
+// heard.
+fn Game.win_fair(edit self, who: Person) -> Text {
+  var heard = ""
+  while @fairground.is_busy() {
+    @play(:chime)
+    @follow_advice(who)
+    heard.add(@take_output(who.text).text)
+  }
+
+  expect heard.count(" is won in ") == 1 and not heard.contains(" has closed")
+  heard
+}
+
+// A player who reconnects lands in the first version, where perhaps nobody lived.
+test "one player wins fair after fair, when the others leave as it opens, even if she reconnects" (
+  actions: List<Action>,
+  winner: Person,
+  reconnects: Bool,
+  limit: VersionLimit,
+  seed: Int,
+) {
+  var game = Game { world: World(limit), luck: random.new(seed) }
+  game.set_up(:come_or_go(winner))
+  others = Person.all.filter(person => person != winner)
+  for level in [1, 2, 3, 4, 5, 5] {
+    for action in actions.first_items(20) { game.set_up(:work(winner, action)) }
+    for person in others { game.set_up(:come_or_go(person)) }
+    expect game.type_in(winner, :fair).starts_with("*** {winner.text} opens fair {level}.\n")
+    for person in others { game.set_up(:come_or_go(person)) }
+    if reconnects {
+      for _ in 0..2 { game.set_up(:come_or_go(winner)) }
+    }
+
+    _ = game.win_fair(winner)
+  }
+
+  expect game.type_in(winner, :record).count(" ({winner.text})\n") == 5
+}
+
+test "tosses that the limit stops are skipped for good" (seed: Int) {
+  var game = Game { world: World(2), luck: random.new(seed) }
+  game.set_up(:come_or_go(:ann))
+  for _ in 0..2 {
+    _ = game.type_in(:ann, :fair)
+    _ = game.win_fair(:ann)
+  }
+
+  opening = game.type_in(:ann, :fair)
+  expect opening.contains("Fair 3 closes in 75 chimes.") and opening.count("(not yet)") == 3
+  expect opening.count("tosses the coin") == 1
+
+  heard = game.win_fair(:ann)
+  expect heard.count("The village is whole again!") == 1
+  expect not heard.contains("tosses the coin") and not heard.contains("For a challenge")
+}
+
+// `advice` and `pause` each take up to 15 chimes, in which a player tries to win, or nobody acts.
+type FairStep = plain(Step) | ask(Person) | advice(Person) | pause
+
+// The ticket's rules, worked out from the world and the notice that opened the fair.
+type FairModel {
+  level: Int = 1,
+  requests: List<Fact> = [],
+  age: Int? = none,
+  best: Map<Int, (Int, Text)> = Map(),
+}
+
+fn counted(chimes: Int) -> Text {
+  if chimes == 1 { "1 chime" } else { "{chimes} chimes" }
+}
+
+fn FairModel.notice(self, village: Village) -> Text {
+  left = 30 + 15 * @level - (@age else panic("no fair is on"))
+  marks = @requests.map(it => "  {it.text} ({if village.has(it) { "yes" } else { "not yet" }})\n")
+  "Fair {@level} closes in {counted(left)}. The mayor wants one village, at rest, where:\n{marks.join("")}"
+}
+
+// Returns the line about the fair that everyone reads after an action or a chime, if there is one.
+fn FairModel.step(edit self, world: World, is_chime: Bool) -> Text? {
+  age = (try @age) + if is_chime { 1 } else { 0 }
+  level = @level
+  @age = age
+  if world.versions.values() is [village]
+      and Consequence.all.all(it => village.countdown(it) == 0)
+      and @requests.all(it => village.has(it)) {
+    names = world.players.keys().sorted().join(", ")
+    if age < (@best.get(level)?.0 else 999) {
+      @best[level] = (age, if names == "" { "no players" } else { names })
+    }
+
+    @age = none
+    @level = min(level + 1, 5)
+    return "*** Fair {level} is won in {counted(age)}!\n"
+  }
+
+  left = 30 + 15 * level - age
+  if left == 0 {
+    @age = none
+    return "*** Fair {level} has closed, and the mayor is disappointed.\n"
+  }
+
+  if is_chime and [30, 15, 5].has(left) { "The fair closes in {left} chimes.\n" } else { none }
+}
+
+fn FairModel.record(self) -> Text {
+  lines = @best.map((level, best) => "Fair {level}: {counted(best.0)} ({best.1})\n")
+  if lines.is_empty() { "No fair has been won yet.\n" } else { lines.join("") }
+}
+
+fn Game.check_asking(edit self, edit model: FairModel, who: Person) {
+  if not @world.players.has(who.text) { return }
+  (village, was_whole) = (@world.village_of(who.text), @world.is_whole())
+  heard = @type_in(who, :fair)
+  if model.age is not none {
+    expect heard == model.notice(village)
+  } else if was_whole {
+    model.requests = Fact.all.filter(fact => heard.contains("\n  {fact.text} (not yet)\n"))
+    model.age = 0
+    expect model.requests.size == model.level
+    expect heard.starts_with("*** {who.text} opens fair {model.level}.\n{model.notice(village)}")
+    tosses = heard.count("tosses the coin") + heard.count("A coin rings")
+    expect tosses == model.level or (tosses < model.level and @world.is_at_limit())
+    for name in @outboxes.keys() {
+      expect name == who.text or @take_output(name).text.contains("opens")
+    }
+  } else {
+    expect heard == "The village must be whole first. Try: differences\n"
+  }
+
+  expect @type_in(who, :record) == model.record()
+}
+
+fn Game.check_step(edit self, edit model: FairModel, step: Step) {
+  (before, was_on) = (@world, model.age is not none)
+  @play(step)
+  news = if step is :chime | :work(_, _) { model.step(@world, step is :chime) } else { none }
+  for name in @outboxes.keys() {
+    heard = @take_output(name).text
+    if not before.players.has(name) {
+      expect if was_on {
+        heard.ends_with(model.notice(@world.village_of(name)))
+      } else {
+        not heard.contains("Fair")
+      }
+
+      continue
+    }
+
+    expect heard.count("*** Fair") + heard.count("The fair") == if news is none { 0 } else { 1 }
+    if news is some(line) {
+      is_actor = step is :work(who, _) and who.text == name
+      answers = "{prose.differences(@world, name)}\n{prose.census(@world)}\n"
+      expect heard.ends_with(if is_actor { line + answers } else { line })
+    }
+
+    expect heard.contains("the coin.\nFor a challenge, try: fair\n")
+      == (heard.contains("whole again") and not was_on)
+    if was_on {
+      expect not heard.contains("tosses the coin") and not heard.contains("A coin rings")
+    }
+  }
+}
+
+test "players are told of fairs just what a plain model says" (steps: List<FairStep>, seed: Int) {
+  var game = Game { world: World(4), luck: random.new(seed) }, model = FairModel {}
+  opening: List<FairStep> = [:plain(:come_or_go(:bob)), :plain(:come_or_go(:ann)), :ask(:ann)]
+  for step in opening + steps + [:ask(:ann), :ask(:bob)] {
+    match step {
+      :plain(it) => game.check_step(edit model, it)
+      :ask(who) => game.check_asking(edit model, who)
+      :pause => for _ in 0..15 { game.check_step(edit model, :chime) }
+      :advice(who) => for _ in 0..15 {
+        fair = game.fairground.fair else break
+        if not game.world.players.has(who.text) { break }
+        if solo.next_action(game.world, who.text, fair) is some(action) {
+          game.check_step(edit model, :work(who, action))
+        }
+
+        game.check_step(edit model, :chime)
+      }
+    }
+  }
 }
