@@ -3,7 +3,7 @@
 import random { Rng }
 import shared_state { SharedState, Table, Tx, Visitor }
 import ./command { Command }
-import ./fair { FairNews, Fairground }
+import ./fair { FairNews, Fairground, is_judged }
 import ./lore { Action }
 import ./mayor { Mayor, Toss }
 import ./opening
@@ -31,6 +31,8 @@ pub fn new(max_versions: VersionLimit, seed: i128) -> SharedState<Game> {
 
 // Returns false if the name is taken.
 pub fn Game.join(edit self, edit tx: Tx, name: Str) -> Bool {
+  claim identical(@fairground, old @fairground)
+
   if not @world.join(name) { return false }
   @outboxes.put(name, Outbox())
   @tell(edit tx, name, "Welcome, {name}. Type help to see what you can do.")
@@ -45,10 +47,25 @@ pub fn Game.join(edit self, edit tx: Tx, name: Str) -> Bool {
 }
 
 pub fn Game.leave(edit self, edit tx: Tx, name: Str) {
+  claim identical(@fairground, old @fairground)
+
   home = @world.home_of(name)
   @world.leave(name)
   @outboxes.remove(name)
   @tell_all(edit tx, @outboxes.keys(), "{name} leaves {prose.town_in(@world, home)}.")
+}
+
+// Whether a fair of the server's level has just been opened, and played out from just the world
+// that the players find. The village is divided, so it isn't won yet.
+spec fn has_opened(before: Game, after: Game) -> Bool {
+  after.fairground.fair is some(fair)
+    and fair.age == 0
+    and fair.requests.size == before.fairground.level
+    and (every _, village in before.world.versions { opening.are_new_to(fair.requests, village) })
+    and opening.is_rehearsed(fair, after.world)
+    and after.world.versions.size > 1
+    and after.fairground.level == before.fairground.level
+    and identical(after.fairground.record, before.fairground.record)
 }
 
 pub fn Game.run(edit self, edit tx: Tx, name: Str, order: Command) {
@@ -67,9 +84,13 @@ pub fn Game.run(edit self, edit tx: Tx, name: Str, order: Command) {
     other == name or @world.players[other].place == player.place
   }
 
-  // Only an action or a toss changes a village, and one that nothing stops is done.
-  spec is_tossed = order is :toss and was.players[name].place == :square and not was.is_at_limit()
-  claim is_tossed or order is :act(_) or identical(@world.versions, was.versions)
+  // Only an action, a toss or the opening of a fair changes a village, and one that nothing stops
+  // is done.
+  spec is_fair_on = (old @fairground).fair is not none
+  spec is_heard = was.players[name].place == :square and not is_fair_on
+  spec is_tossed = order is :toss and is_heard and not was.is_at_limit()
+  spec is_opened = order is :fair and is_heard and was.is_whole()
+  claim is_tossed or is_opened or order is :act(_) or identical(@world.versions, was.versions)
   claim if is_tossed { World.toss returned _ }
   claim if order is :act(action) {
     @world.village_of(name)
@@ -80,13 +101,26 @@ pub fn Game.run(edit self, edit tx: Tx, name: Str, order: Command) {
       }
   }
 
-  // The mayor's wait starts again at a toss or a merge, and no other command affects it.
+  claim if is_opened { has_opened(old self, self) }
+
+  // A fair is judged after each action, and no other command ends one or touches the record.
+  claim if order is :act(_) {
+    is_judged(old @fairground, @fairground, @world, 0)
+  } else {
+    is_opened or identical(@fairground, old @fairground)
+  }
+
+  // The mayor's wait starts again at a toss, a merge, or a fair's opening or end. No other command
+  // affects it.
   claim @mayor.chimes_waited
-    == if is_tossed or @world.versions.size < was.versions.size {
-      0
-    } else {
-      old @mayor.chimes_waited
-    }
+    == if is_tossed
+        or is_opened
+        or (is_fair_on and @fairground.fair is none)
+        or @world.versions.size < was.versions.size {
+          0
+        } else {
+          old @mayor.chimes_waited
+        }
 
   match order {
     :help => @tell(edit tx, name, prose.help)
@@ -161,6 +195,8 @@ fn Game.toss(edit self, edit tx: Tx, title: Title) {
 }
 
 fn Game.carry_out(edit self, edit tx: Tx, toss: Toss) {
+  claim identical(@world, toss.after) and @mayor.chimes_waited == 0
+
   Toss { before, title, question, to_heads, division, after } = toss
   @world = after
   @mayor.start_waiting()
@@ -193,15 +229,28 @@ fn Game.ask_for_fair(edit self, edit tx: Tx, name: Str) {
 }
 
 fn Game.open_fair(edit self, edit tx: Tx, name: Str) {
+  require @world.is_whole() and @world.players.has(name)
+  claim has_opened(old self, self) and @mayor.chimes_waited == 0
+  claim same_names(old @world.players, @world.players)
+  claim same_places(old @world.players, @world.players)
+
   plan = opening.plan(edit @luck, @world, @fairground.level)
   @fairground.open(plan.fair)
   @tell_all(edit tx, @outboxes.keys(), "*** {name} opens fair {plan.fair.level}.")
   @tell_all(edit tx, @outboxes.keys(), prose.notice(plan.fair, @world.village_of(name)))
-  for toss in plan.tosses { @carry_out(edit tx, toss) }
+  for at, toss in plan.tosses {
+    invariant at == 0
+      or (identical(@world, plan.tosses[at - 1].after) and @mayor.chimes_waited == 0)
+
+    @carry_out(edit tx, toss)
+  }
 }
 
 // Tells everyone any news of the fair. If it has ended, the mayor's wait starts again.
 fn Game.proclaim(edit self, edit tx: Tx, news: FairNews?) {
+  claim @mayor.chimes_waited
+    == if news is not none and @fairground.fair is none { 0 } else { old @mayor.chimes_waited }
+
   known = news else return
   @tell_all(edit tx, @outboxes.keys(), prose.fair_news(known))
   if not @fairground.is_busy() { @mayor.start_waiting() }
@@ -213,7 +262,8 @@ spec fn is_one_chime_on(before: World, after: World) -> Bool {
 
 pub fn Game.chime(edit self, edit tx: Tx) {
   spec was = old @world
-  spec is_due = mayor.is_toss_due(old @mayor, was)
+  spec is_fair_on = (old @fairground).fair is not none
+  spec is_due = not is_fair_on and mayor.is_toss_due(old @mayor, was)
   claim same_names(was.players, @world.players) and same_places(was.players, @world.players)
 
   // Time moves on by one chime in every version, even if nobody is playing or a toss follows.
@@ -224,7 +274,11 @@ pub fn Game.chime(edit self, edit tx: Tx) {
     is_due or @world.village_of(name) == was.village_of(name).after_chime()
   }
 
-  // The mayor tosses exactly when the wait is over, unless this chime brings a merge.
+  // A fair counts each chime, and is judged after its consequences and merges.
+  claim is_judged(old @fairground, @fairground, @world, 1)
+
+  // The mayor tosses exactly when the wait is over, unless this chime brings a merge or a fair is
+  // on.
   claim if is_due {
     @world.versions.size < was.versions.size or World.toss returned _
   } else {
@@ -233,7 +287,11 @@ pub fn Game.chime(edit self, edit tx: Tx) {
 
   claim before Game.toss(game, _, _) { game.world.versions.size == was.versions.size }
   claim @mayor.chimes_waited
-    == if is_due or @world.versions.size < was.versions.size or mayor.is_idle(was) {
+    == if is_due or @world.versions.size < was.versions.size {
+      0
+    } else if is_fair_on {
+      if @fairground.fair is none { 0 } else { old @mayor.chimes_waited }
+    } else if mayor.is_idle(was) {
       0
     } else {
       old @mayor.chimes_waited + 1
@@ -258,6 +316,8 @@ pub fn Game.chime(edit self, edit tx: Tx) {
 }
 
 fn Game.celebrate(edit self, edit tx: Tx, mergers: [Merger]) {
+  claim @mayor.chimes_waited == if mergers.is_empty() { old @mayor.chimes_waited } else { 0 }
+
   if mergers.is_empty() { return }
   @mayor.start_waiting()
   for merger in mergers {

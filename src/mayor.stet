@@ -2,7 +2,7 @@
 import random { Rng }
 import ./lore { Question }
 import ./village { Village }
-import ./world { Division, Title, World }
+import ./world { Division, Title, World, same_names, same_places }
 
 // How many chimes the mayor waits before a toss that nobody asked for. The longer wait leaves time
 // to undo the last toss.
@@ -86,6 +86,13 @@ pub fn toss(edit luck: Rng, before: World, title: Title) -> Toss {
   claim before World.toss(world, divided, question, _) {
     divided == title
       and world.versions[title].after(question.heads) != world.versions[title].after(question.tails)
+  }
+
+  claim fails == before.is_at_limit()
+  claim if succeeds {
+    result.after.versions.size > 1
+      and same_names(before.players, result.after.players)
+      and same_places(before.players, result.after.players)
   }
 
   question = pick_question(edit luck, before.versions[title])
