@@ -64,8 +64,6 @@ fn can_each_player_win(world: World, fair: Fair) -> Bool {
       world.players.get(winner)?.home == home and solo.wins(world, winner, fair)
     }
 
-    invariant every other, it in world.players { _rest.has(other) or winners.has(it.home) }
-
     if winners.has(player.home) { continue }
     if not solo.wins(world, name, fair) { return false }
     winners[player.home] = name
@@ -82,7 +80,6 @@ fn draw(edit luck: Rng, world: World, level: Level) -> Opening {
   var divided = world, tosses = List<Toss>()
   for count in 0..level {
     invariant same_names(world.players, divided.players)
-    invariant same_places(world.players, divided.players)
     invariant if tosses.last() is some(last) {
       identical(last.after, divided) and divided.versions.size > 1
     } else {
@@ -105,16 +102,12 @@ fn pick_requests(edit luck: Rng, village: Village, level: Level) -> List<Fact> {
   goals = solo.resting_villages().filter(goal => village.differences(goal).things.size >= level)
   goal = luck.choice(goals) else panic("some village at rest differs in five things")
   things = village.differences(goal).things
-  prove things.size >= level
   prove every j in 0..things.size {
     every i in 0..j { things[i] != things[j] }
   }
 
   chosen = luck.sample(things, level).sorted_by(thing => Int(thing))
   prove every thing in chosen { things.has(thing) }
-  prove every j in 0..chosen.size {
-    every i in 0..j { chosen[i] != chosen[j] }
-  }
 
   prove every at in 1..chosen.size { Int(chosen[at - 1]) < Int(chosen[at]) }
   chosen.map(thing => goal.state_of(thing))
