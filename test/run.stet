@@ -38,7 +38,8 @@ fn name_for(seat: Int) -> Text {
   "villagernumber{letters[seat / 16..][..1]}{letters[seat % 16..][..1]}"
 }
 
-fn main() {
+// Starts a server, fills every seat, runs `scene` with the players, and stops the server.
+fn with_full_server<E>(scene: fn(List<net.Conn>) fails E) {
   program = Env.get("PROGRAM") else panic("PROGRAM isn't set")
   port = settings.port("PORT") else panic("PORT isn't set")
   command = exec.any_program(program, [
@@ -63,7 +64,11 @@ fn main() {
   }
 
   _ = read_until(net.connect("127.0.0.1", port), "The village is full.")
+  scene(clients)
+  if exec.stop(server, :term, 10s) is not :exited(0) { panic("the server didn't stop cleanly") }
+}
 
+fn divide_and_flood(clients: [net.Conn]) {
   for client in clients { _ = ask(client, "toss") }
   if ask(clients[0], "who").count("Villagernumber") < max_players { panic("a player is missing") }
   if ask(clients[0], "differences").count(" from ") != max_versions - 1 {
@@ -79,6 +84,21 @@ fn main() {
   flood = "wish {message[1..]}#\n".repeat(flood_size)
   for client in clients { client.add(flood.bytes) }
   _ = tasks.map(clients, client => skip_marks(client, '#', max_players * flood_size))
+}
 
-  if exec.stop(server, :term, 10s) is not :exited(0) { panic("the server didn't stop cleanly") }
+// Everyone asks for a fair at once. One of them opens it, and the rest are shown its notice.
+fn open_a_fair(clients: [net.Conn]) {
+  heard = tasks.map(clients, client => ask(client, "fair"))
+  if not heard.all(it => it.count("opens fair 1.") == 1 and it.count("tosses the coin") == 1) {
+    panic("not everyone saw one fair open")
+  }
+
+  if heard.sum(it => it.count("Fair 1 closes in 45 chimes.")) != 2 * max_players - 1 {
+    panic("a notice is missing")
+  }
+}
+
+fn main() {
+  with_full_server(clients => divide_and_flood(clients))
+  with_full_server(clients => open_a_fair(clients))
 }
