@@ -13,6 +13,8 @@ import ./world { VersionLimit }
 type Interval = Duration where it > 0s
 
 // Runs a village that splits at each coin toss, for players with a line-by-line client.
+// It's for players who trust each other. A lone player may be unable to win with a chime under
+// 0.4s.
 data Options is cli.Cli {
   listen: net.Address,             // where players connect
   chime: Interval = 5s,            // the time between chimes of the village clock
