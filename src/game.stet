@@ -191,6 +191,12 @@ fn Game.ask_for_toss(edit self, edit tx: Tx, name: Str) {
 }
 
 fn Game.toss(edit self, edit tx: Tx, title: Title) {
+  // The question is one whose answers differ in the version that it divides.
+  claim before World.toss(world, divided, question, _) {
+    divided == title
+      and world.versions[title].after(question.heads) != world.versions[title].after(question.tails)
+  }
+
   @carry_out(edit tx, mayor.toss(edit @luck, @world, title))
 }
 
