@@ -13,8 +13,7 @@ import ./world { VersionLimit }
 type Interval = Duration where it > 0s
 
 // Runs a village that splits at each coin toss, for players with a line-by-line client.
-// It's for players who trust each other. A lone player may be unable to win with a chime under
-// 0.4s.
+// Its players have to trust each other. To win alone, a player needs a chime of 0.4s or longer.
 data Options is cli.Cli {
   listen: net.Address,             // where players connect
   chime: Interval = 5s,            // the time between chimes of the village clock
