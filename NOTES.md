@@ -1,8 +1,9 @@
 # Notes
 
 ## Open questions
-- **Which player is the one who can win a fair alone?** The ticket doesn't say. Here it's any of those who are playing
-  when it opens, while the others do nothing or leave. Someone who joins or reconnects later has no such promise.
+- **Does a ring bring a chime to the other versions too?** The ticket's cases all have a whole village. The clock chimes
+  in every version, but SPEC.md and rule 3 say that an action changes only its own. So here a ring moves on just the
+  ringer's version, and only what's pending there lets it be rung. A fair counts it all the same.
 
 ## Rules that must always hold
 1. Two villages merge only when all their objects and pending consequences match. Where the players stand doesn't count.
@@ -12,9 +13,11 @@
 5. Both outcomes of a toss carry on. There are never more versions than the limit, and tosses pause at it.
 6. The list of differences is the truth: it has everything that keeps two villages apart, and nothing else.
 7. The game can always be won, even by one player alone, if a chime is 0.4 s or longer.
-8. The mayor never opens a fair that can't be won: one player alone, with one action a chime, can win it in time.
+8. The mayor never opens a fair that can't be won: each player who is there when it opens can win it in time alone, with one action a chime. One who joins later has no such promise.
 9. A fair is won exactly when the village is whole, at rest and as requested, in time.
 10. The record shows only real wins, and never gets worse.
+11. Ringing the bell skips no consequence, and brings none out of turn.
+12. A fair counts every chime, rung or not.
 
 ## Other rules
 - One clock chimes in all the versions at once, even where nobody lives. A chime may be as short as the host likes.
@@ -22,8 +25,8 @@
 - Nobody holds anything. Carrying a thing puts it down at its new place in the same move.
 - A toss divides one version, and deals its players evenly and at random. One who is alone follows the coin.
 - The mayor only asks a question whose answers would differ. An outcome that matches another version merges with it at once.
-- The mayor tosses unasked 6 chimes after the last toss or merge if the village is whole, and 48 if it's divided, in the version of a random player. That wait starts again while tosses are paused, nobody is playing or a fair is on, and when a fair ends. It belongs to no village, so it's never a difference.
-- The outcomes of a toss are Heads Town and Tails Town, with the lowest number that's free from the second pair on. A village that a player's action makes match another takes the other's name.
+- The mayor tosses unasked 6 of the clock's chimes after the last toss or merge if the village is whole, and 48 if it's divided, in the version of a random player. That wait starts again while tosses are paused, nobody is playing or a fair is on, and when a fair ends. It belongs to no village, so it's never a difference.
+- The outcomes of a toss are Heads Town and Tails Town, with the lowest number that's free from the second pair on. A village that a player's action or ring makes match another takes the other's name.
 - A version carries on when its last player leaves. A newcomer starts in the square of the version with the fewest players, and so does a player who reconnects.
 - A player has to stand where a thing is to act on it, and ends up where the thing does. Walking takes no time.
 - Everyone in a version hears its actions, consequences and `say`, and everyone hears a `wish`, wherever they stand.
@@ -33,6 +36,15 @@
 - A player is dropped if they fall 4 MB behind, or if a send to them is stuck for a minute.
 - At most 256 clients are connected at once, with no limit for each address.
 
+## The bell
+- `ring bell` needs the square, and then something pending in the player's own version. A refused ring changes nothing, and only that player is told.
+- A ring is an extra chime in the ringer's version. The clock's own chimes keep their times.
+- Everyone in that version hears the ring, and then the chime's usual news, with any merge. As at any chime, there's no count of the differences left.
+- A ring adds nothing to the mayor's wait, so it never brings a toss. One that brings a merge or ends a fair starts the wait again.
+- During a fair, a ring in any version is one of the fair's chimes, with the usual reminders, win or closing.
+- Whenever the bell can be rung, a player's surroundings list `ring bell` last under `You could:`.
+- The bell has no state, so it's never a difference or a request.
+
 ## Fairs
 - With no fair on, `fair` opens one. It needs the square, and then a whole village, which needn't be at rest.
 - The server has one level. It's 1 at first, and goes up by one with each win, to 5 at most. A restart forgets it, and the record.
@@ -41,7 +53,7 @@
 - The first chime may come at once, so winning alone never depends on acting before it.
 - During a fair, `fair` shows the notice anywhere, marked for the reader's own version, and a newcomer gets it after their surroundings. The mayor doesn't toss, asked or unasked.
 - Everyone is reminded with 30, 15 and 5 chimes left, unless that chime wins the fair.
-- A fair is won after the first action or chime that meets it, and the last chime counts. One that's won before its first chime took 0 chimes. Won or closed, the villages and players stay as they are.
+- A fair is won after the first action or chime that meets it, and the last chime counts. One that's won before its first chime took 0 chimes. A fair may happen to win itself. Won or closed, the villages and players stay as they are.
 - A reminder or the end of a fair comes after the step's other news. A fair belongs to no village, so it's never a difference and never delays a merge.
 - The record has each level's quickest win, with all who were playing at that moment. A tie keeps the earlier win.
 - News that the village is whole again suggests a fair, unless one is on. A fair is still on during the step that ends it.
