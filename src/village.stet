@@ -188,6 +188,15 @@ pub fn Village.actions_at(self, place: Place) -> List<Action> {
   Action.all.filter(action => @obstacle(action, place) is none)
 }
 
+pub type BellObstacle = out_of_reach | nothing_pending
+
+// Returns what stops a player who stands at `place` from ringing the bell, if anything does.
+pub fn Village.bell_obstacle(self, place: Place) -> BellObstacle? {
+  if place != :square { return :out_of_reach }
+  if @pending().is_empty() { return :nothing_pending }
+  none
+}
+
 // All that keeps two villages apart.
 pub data Differences { things: List<Thing>, consequences: List<Consequence> }
 

@@ -1,6 +1,6 @@
 // All the versions of the village, and who lives in which. Only this module can change them.
 import ./lore { Action, Place, Question }
-import ./village { Obstacle, Village, is_consistent }
+import ./village { BellObstacle, Obstacle, Village, is_consistent }
 
 pub type VersionLimit = Int where 2 <= it <= 16
 pub type Side = heads | tails
@@ -162,9 +162,23 @@ pub fn World.act(edit self, name: Str, action: Action) -> Merger? fails Obstacle
   before = @versions[home]
   if before.obstacle(action, place) is some(obstacle) { fail obstacle }
   @players[name].place = action.makes.place
+  @change_version(home, before.after(action.makes))
+}
 
+// Brings a chime to this player's version alone, since what a player does changes no other.
+pub fn World.ring(edit self, name: Str) -> Merger? fails BellObstacle {
+  require @players.has(name)
+
+  Player { home, place } = @players[name]
+  before = @versions[home]
+  if before.bell_obstacle(place) is some(obstacle) { fail obstacle }
+  @change_version(home, before.after_chime())
+}
+
+// Gives a version its new village. If that matches another, the version merges into that one.
+fn World.change_version(edit self, home: Title, village: Village) -> Merger? {
   @versions.swap_remove(home)
-  into = add_or_merge(edit @versions, home, before.after(action.makes))
+  into = add_or_merge(edit @versions, home, village)
   rehouse(edit @players, (_, from) => if from == home { into } else { from })
   if into == home { none } else { Merger { gone: home, into } }
 }

@@ -77,3 +77,31 @@ test "a merge lets tosses go on" {
   _ = world.act("Bob", :open_sluice)
   expect world.toss(heads_town, :ladder, Set()).heads == heads_town
 }
+
+test "a ring moves on only its own village" {
+  var world = divided_world()
+  world.walk("Bob", :bakery)
+  _ = world.act("Bob", :light_oven)
+  expect world.ring("Ann") is none
+  expect world.village_of("Ann").countdown(:flood) == 2
+  expect world.village_of("Bob").countdown(:swarm) == 3
+}
+
+test "a ring needs the square, and then something pending in the player's own village" {
+  var world = divided_world()
+  expect world.ring("Bob") fails :nothing_pending
+  name = each("Ann", "Bob")
+  world.walk(name, :mill)
+  expect world.ring(name) fails :out_of_reach
+  expect world.versions == divided_world().versions
+}
+
+test "a village that's a chime behind catches up at a ring, and merges" {
+  var world = divided_world()
+  _ = world.chime()
+  world.walk("Bob", :mill)
+  _ = world.act("Bob", :open_sluice)
+  world.walk("Bob", :square)
+  expect world.ring("Bob") == Merger { gone: tails_town, into: heads_town }
+  expect world.is_whole() and world.village_of("Ann").countdown(:flood) == 2
+}
