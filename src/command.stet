@@ -10,6 +10,7 @@ pub type Command =
   | differences
   | go(Place)
   | act(Action)
+  | ring
   | toss
   | fair
   | record
@@ -59,6 +60,7 @@ pub fn parse(line: [u8]) -> Command fails Mistake {
     ["look"] => :look
     ["go", place] => :go(Place.from_name(place) else fail Mistake.no_place)
     ["go", ..] => fail Mistake.no_place
+    ["ring", "bell"] => :ring
     ["toss"] | ["toss", "coin"] => :toss
     ["fair"] => :fair
     ["record"] => :record

@@ -28,6 +28,8 @@ expect parse("Move the ladder to the bakery") == :act(:ladder_to_bakery)
 expect parse("close sluice") == :act(:shut_sluice)
 expect parse("walk to the orchard") == :go(:orchard)
 expect parse("take goat to garden") == :act(:goat_to_garden)
+expect parse("ring bell") == :ring
+expect parse("Ring the Bell") == :ring
 expect parse("toss the coin") == :toss
 expect parse("Fair") == :fair
 expect parse("record") == :record

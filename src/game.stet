@@ -135,6 +135,7 @@ pub fn Game.run(edit self, edit tx: Tx, name: Str, order: Command) {
       @act(edit tx, name, action)
       @proclaim(edit tx, @fairground.hear_action(@world))
     }
+    :ring => @ring(edit tx, name)
     :toss => @ask_for_toss(edit tx, name)
     :fair => @ask_for_fair(edit tx, name)
     :record => @tell(edit tx, name, prose.record(@fairground.record))
@@ -162,6 +163,19 @@ fn Game.act(edit self, edit tx: Tx, name: Str, action: Action) {
   for line in prose.omens(before, @world.village_of(name)) { @tell_all(edit tx, witnesses, line) }
   if merger is some(merged) { @celebrate(edit tx, [merged]) }
   if not @world.is_whole() { @tell(edit tx, name, prose.progress(@world, name)) }
+}
+
+// The mayor's wait counts only the clock's chimes, so the mayor doesn't hear this one.
+fn Game.ring(edit self, edit tx: Tx, name: Str) {
+  before = @world.village_of(name)
+  witnesses = @neighbors(name)
+  merger = @world.ring(name) catch obstacle {
+    return @tell(edit tx, name, prose.bell_refusal(obstacle))
+  }
+
+  @tell_all(edit tx, witnesses, "{name} rings the bell.")
+  for line in prose.chime_news(before) { @tell_all(edit tx, witnesses, line) }
+  if merger is some(merged) { @celebrate(edit tx, [merged]) }
 }
 
 fn Game.wish(edit self, edit tx: Tx, name: Str, message: Str) {

@@ -477,6 +477,111 @@ test "a fair's time runs while nobody plays, and the mayor only begins to wait w
   })
 }
 
+const ann_rings = "Ann rings the bell.\n"
+const no_need_to_ring = "No need: nothing is on its way.\n"
+
+test "ringing the bell needs the square, and then something pending" {
+  with_server(() => {
+    join(["ann"])
+    elsewhere = "The bell is in the square. Try: go square\n"
+    expect send("ann", "ring bell") == no_need_to_ring
+    _ = send("ann", "go mill")
+    expect send("ann", "ring bell") == elsewhere
+    _ = send("ann", "open sluice")
+    expect send("ann", "ring bell") == elsewhere
+    expect send("ann", "go meadow").contains("  The meadow will flood in 3 chimes.\n")
+  })
+}
+
+test "each ring brings a chime's news to the whole village, until nothing is pending" {
+  with_server(() => {
+    join(["ann"])
+    _ = send("ann", "go mill\nopen sluice")
+    _ = send("bob", "bob\ngo orchard")
+    _ = send("ann", "go square")
+    for ring in 1..=10 {
+      news = match ring {
+        3 => """
+          Dong! The meadow floods.
+            There is excited quacking: the ducks will move to the meadow in 2 chimes.
+            The goat looks at its wet feet: the goat will bolt to the garden in 3 chimes.
+
+          """
+        5 => "Dong! The ducks sail into the meadow.\n"
+        6 => """
+          Dong! The goat bolts through the hedge into the garden.
+            The goat samples every cabbage: the chewed cabbages will wilt in 4 chimes.
+
+          """
+        10 => wilting
+        else => ""
+      }
+
+      expect send("ann", "ring the bell") == ann_rings + news
+      expect receive("bob") == ann_rings + news
+    }
+
+    expect send("ann", "ring bell") == no_need_to_ring
+    expect receive("bob") == ""
+    expect_toss_in(6, "ann")
+  })
+}
+
+test "the clock and the mayor keep their times when the bell is rung" {
+  settings = ["--listen", "127.0.0.1:8090", "--chime", "5s", "--seed", "1"]
+  scenarios.run(main, settings: settings, () => {
+    start = Clock.monotonic()
+    _ = send("ann", "ann\ngo mill\nopen sluice\ngo square")
+    for time in [2s, 3s] {
+      wait(start + time - Clock.monotonic())
+      expect send("ann", "ring bell") == ann_rings
+    }
+
+    for (news, time) in [("The meadow floods.", 5s), ("tosses the coin", 30s)] {
+      _ = write_bytes_until("ann", "", 1m, so_far => so_far.bytes().contains(news))
+      expect time - 100ms < Clock.monotonic() - start < time + 100ms
+    }
+  })
+}
+
+test "a ring is heard just in its own version, and a merge that it brings restarts the mayor's wait" {
+  with_server(() => {
+    divide_ann_and_bob()
+    _ = send("ann", "go bakery\nlight oven\ngo square")
+    wait_chimes(2)
+    _ = send("bob", "go mill\nopen sluice\ngo square")
+    wait_chimes(1)
+    for player in ["ann", "bob"] { _ = receive(player) }
+
+    // Bob's flood is two chimes behind Ann's.
+    expect send("bob", "ring bell") == "Bob rings the bell.\n"
+    expect receive("ann") == ""
+    reunion = """
+      *** Heads Town and Tails Town match, and become one. Here now: Ann, Bob.
+      *** The village is whole again! The mayor looks thoughtfully at the coin.
+      For a challenge, try: fair
+
+      """
+    heard = send("bob", "ring bell")
+    expect heard.starts_with("Bob rings the bell.\nDong! The meadow floods.\n")
+    expect heard.ends_with("in 3 chimes.\n{reunion}")
+    expect receive("ann") == reunion
+    expect_toss_in(6, "ann")
+  })
+}
+
+test "of players who ring at once, only as many as there are chimes to come are heard" {
+  with_server(() => {
+    players = ["ann", "bob", "cy", "di"]
+    join(players)
+    _ = send("ann", "go bakery\nlight oven\ngo square")
+    replies = simulate(only: [], () => tasks.map(players, player => send(player, "ring bell")))
+    heard = List.filled_by(players.size, at => replies[at] + receive(players[at]))
+    expect heard.all(it => it.count("rings the bell.") == 3 and it.count("Dong!") == 1)
+    expect heard.sum(it => it.count(no_need_to_ring)) == 1
+  })
+}
+
 test "a name has to be valid and free, and a dropped connection frees it" {
   with_server(() => {
     join(["ann"])
@@ -528,8 +633,8 @@ test "help lists the commands" {
   with_server(() => {
     join(["ann"])
     expect send("ann", "help").lines().map(line => "{line.cut(' ').0}") == [
-      "look", "go", "differences", "say", "wish", "who", "toss", "fair", "record", "almanac",
-      "quit",
+      "look", "go", "differences", "say", "wish", "who", "ring", "toss", "fair", "record",
+      "almanac", "quit",
     ]
   })
 }

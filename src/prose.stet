@@ -1,7 +1,7 @@
 // What players read. Each text leaves out its last line ending.
 import ./fair { Fair, FairNews, Level, Win }
 import ./lore { Consequence, Question }
-import ./village { Obstacle, Village }
+import ./village { BellObstacle, Obstacle, Village }
 import ./world { Division, Merger, Title, World }
 
 pub const greeting = """
@@ -18,6 +18,7 @@ pub const help = """
   say MESSAGE    speak to your own village
   wish MESSAGE   in the square, speak down the well to every version
   who            list the versions, and who lives in each
+  ring bell      in the square, bring an extra chime to your own village at once
   toss           in the square, ask the mayor to settle something
   fair           in the square, open a fair, or anywhere, read what the one that's on asks for
   record         list the quickest win of each fair
@@ -189,6 +190,11 @@ pub fn refusal(obstacle: Obstacle) -> Text {
     :out_of_reach(fact) => "Not from here: {fact.text}. Try: go {fact.place.name}"
     :lacking(fact) => "You can only do that when {fact.text}."
   }
+}
+
+pub table bell_refusal(obstacle: BellObstacle) -> Str {
+  :out_of_reach    => "The bell is in the square. Try: go square"
+  :nothing_pending => "No need: nothing is on its way."
 }
 
 // Returns what the next chime brings to a village, and what that sets off.
