@@ -176,6 +176,7 @@ fn Game.ring(edit self, edit tx: Tx, name: Str) {
   @tell_all(edit tx, witnesses, "{name} rings the bell.")
   for line in prose.chime_news(before) { @tell_all(edit tx, witnesses, line) }
   if merger is some(merged) { @celebrate(edit tx, [merged]) }
+  @proclaim(edit tx, @fairground.hear_chime(@world))
 }
 
 fn Game.wish(edit self, edit tx: Tx, name: Str, message: Str) {

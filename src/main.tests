@@ -582,6 +582,57 @@ test "of players who ring at once, only as many as there are chimes to come are 
   })
 }
 
+// Ann opens a fair alone, makes the village whole, and opens the sluice after this many chimes. She
+// ends up in the square, with only the flood pending.
+fn open_sluice_alone_at(chime: Int) {
+  join(["ann"])
+  _ = send("ann", "fair\ngo garden\nlead goat to meadow\ngo bakery\nlight oven")
+  wait_chimes(4)
+  expect send("ann", "go garden\nplant cabbages").contains("The village is whole again!")
+  wait_chimes(chime - 4)
+  _ = send("ann", "go mill\nopen sluice\ngo square")
+}
+
+test "a fair counts each ring, and is won at one" {
+  with_server(seed: flood_seed, () => {
+    open_sluice_alone_at(17)
+    expect send("ann", "ring bell") == ann_rings
+    expect send("ann", "fair").starts_with("Fair 1 closes in 27 chimes.")
+    for _ in 2..10 { expect not send("ann", "ring bell").contains("***") }
+    expect send("ann", "ring bell") == "{ann_rings}{wilting}*** Fair 1 is won in 27 chimes!\n"
+    expect send("ann", "record") == "Fair 1: 27 chimes (Ann)\n"
+    expect_toss_in(6, "ann")
+  })
+}
+
+test "rings bring a fair's reminder and its closing" {
+  with_server(seed: flood_seed, () => {
+    open_sluice_alone_at(36)
+    for ring in 1..=10 {
+      heard = send("ann", "ring bell")
+      match ring {
+        4 => expect heard == "{ann_rings}The fair closes in 5 chimes.\n"
+        9 => expect heard == "{ann_rings}*** Fair 1 has closed, and the mayor is disappointed.\n"
+        10 => expect heard == ann_rings + wilting
+        else => expect not heard.lower_ascii().contains("fair")
+      }
+    }
+
+    expect send("ann", "record") == "No fair has been won yet.\n"
+  })
+}
+
+test "a fair counts a ring in any version, and none that's refused" {
+  with_server(seed: flood_seed, () => {
+    join(["ann", "bob"])
+    _ = send("ann", "fair")
+    _ = send("bob", "ring bell\ngo mill\nring bell")
+    expect send("ann", "ring bell\n".repeat(4)).ends_with(no_need_to_ring)
+    expect send("bob", "fair").starts_with("Fair 1 closes in 41 chimes.")
+    expect send("bob", "go garden").contains("The chewed cabbages will wilt in 3 chimes.")
+  })
+}
+
 test "a name has to be valid and free, and a dropped connection frees it" {
   with_server(() => {
     join(["ann"])
