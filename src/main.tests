@@ -485,6 +485,7 @@ test "ringing the bell needs the square, and then something pending" {
     join(["ann"])
     elsewhere = "The bell is in the square. Try: go square\n"
     expect send("ann", "ring bell") == no_need_to_ring
+    expect not send("ann", "look").contains("You could:")
     _ = send("ann", "go mill")
     expect send("ann", "ring bell") == elsewhere
     _ = send("ann", "open sluice")
@@ -498,7 +499,7 @@ test "each ring brings a chime's news to the whole village, until nothing is pen
     join(["ann"])
     _ = send("ann", "go mill\nopen sluice")
     _ = send("bob", "bob\ngo orchard")
-    _ = send("ann", "go square")
+    expect send("ann", "go square").ends_with("\n  You could: ring bell\n")
     for ring in 1..=10 {
       news = match ring {
         3 => """
@@ -524,6 +525,18 @@ test "each ring brings a chime's news to the whole village, until nothing is pen
     expect send("ann", "ring bell") == no_need_to_ring
     expect receive("bob") == ""
     expect_toss_in(6, "ann")
+  })
+}
+
+test "the bell is the last thing that a player could do in the square" {
+  with_server(() => {
+    join(["ann"])
+    _ = send("ann", "go bakery\nlight oven\ngo square")
+    expect send("ann", "ring bell\n".repeat(3))
+      == "{ann_rings.repeat(3)}Dong! The bees swarm into the square.\n"
+    expect send("ann", "look").ends_with("\n  You could: gather bees\n")
+    expect send("ann", "go mill\nopen sluice\ngo square")
+      .ends_with("\n  You could: gather bees, ring bell\n")
   })
 }
 

@@ -58,7 +58,8 @@ pub fn surroundings(world: World, name: Str) -> Text {
 
   if not company.is_empty() { lines.push("  With you: {company.sorted().join(", ")}.") }
 
-  actions = village.actions_at(player.place).map(action => action.words)
+  var actions = village.actions_at(player.place).map(action => action.words)
+  if village.bell_obstacle(player.place) is none { actions.push("ring bell") }
   if not actions.is_empty() { lines.push("  You could: {actions.join(", ")}") }
   lines.join("\n")
 }

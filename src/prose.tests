@@ -138,6 +138,9 @@ test "a player sees just what's at their place in their own version" (
   for action in Action.all {
     expect seen.contains(action.words) == (village.obstacle(action, place) is none)
   }
+
+  can_ring = place == :square and Consequence.all.any(it => village.countdown(it) > 0)
+  expect seen.contains("ring bell") == can_ring and seen.ends_with(" ring bell") == can_ring
 }
 
 test arrival {
