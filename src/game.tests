@@ -13,6 +13,7 @@ table Person | text: Str {
 type Step =
   | come_or_go(Person)
   | work(Person, Action)
+  | ring(Person)
   | toss(Person)
   | say(Person)
   | wish(Person)
@@ -31,6 +32,7 @@ fn Game.play(edit self, step: Step) {
       if not @world.players.has(who.text) { return }
       (who, @world.village_of(who.text).state_of(action.makes.thing).place, Command.act(action))
     }
+    :ring(who) => (who, Place.square, Command.ring)
     :toss(who) => (who, Place.square, Command.toss)
     :say(who) => (who, Place.square, Command.say("psst"))
     :wish(who) => (who, Place.square, Command.wish("ahoy"))
@@ -44,6 +46,11 @@ fn Game.play(edit self, step: Step) {
 
 fn are_together(world: World, a: Str, b: Str) -> Bool {
   world.players.has(a) and world.players.has(b) and world.home_of(a) == world.home_of(b)
+}
+
+// Whether the bell rings if this player goes to the square and tries it.
+fn can_ring(world: World, name: Str) -> Bool {
+  world.players.has(name) and Consequence.all.any(it => world.village_of(name).countdown(it) > 0)
 }
 
 test "players are told of every split and merge, and overhear no other version" (
@@ -78,7 +85,7 @@ test "players are told of every split and merge, and overhear no other version" 
         :work(who, action) => {
           if heard.contains(action.deed) { expect are_together(before, name, who.text) }
         }
-        :come_or_go(_) | :toss(_) | :chime => {}
+        :come_or_go(_) | :ring(_) | :toss(_) | :chime => {}
       }
     }
   }
@@ -182,6 +189,14 @@ test "players hear all that happens in their own version, and get their own answ
           expect heard.ends_with("{prose.differences(after, name)}\n{prose.census(after)}\n")
         }
       }
+      :ring(who) => {
+        is_rung = can_ring(before, who.text) and are_together(before, name, who.text)
+        news = if is_rung { prose.chime_news(was) } else { [] }
+        expect after.village_of(name) == if is_rung { was.after_chime() } else { was }
+        expect heard.contains("{who.text} rings the bell.\n{news.join("\n")}") == is_rung
+        expect heard.count("Dong!") == news.count(line => line.starts_with("Dong!"))
+        expect heard.contains("No need: nothing") == (who.text == name and not is_rung)
+      }
       :come_or_go(who) => {
         expect heard
           == if after.players.has(who.text) {
@@ -197,6 +212,26 @@ test "players hear all that happens in their own version, and get their own answ
       :toss(_) | :say(_) | :wish(_) => {}
     }
   })
+}
+
+test "a player who rings until all is still hears and finds just what waiting would bring" (
+  steps: List<Step>,
+  seed: Int,
+) {
+  var game = Game { world: World(4), luck: random.new(seed) }
+  for step in steps { game.set_up(step) }
+  if not game.world.players.has("Ann") { game.set_up(:come_or_go(:ann)) }
+
+  var waited = game.world.village_of("Ann")
+  while not waited.pending().is_empty() {
+    heard = game.type_in(:ann, :ring)
+    expect heard.starts_with("Ann rings the bell.\n{prose.chime_news(waited).join("\n")}")
+    expect not heard.contains("tosses the coin")
+    waited = waited.after_chime()
+    expect game.world.village_of("Ann") == waited
+  }
+
+  expect game.type_in(:ann, :ring) == "No need: nothing is on its way.\n"
 }
 
 test "a merge is announced as a reunion just to those who live in it" {
@@ -398,8 +433,9 @@ test "tosses that the limit stops are skipped for good" (seed: Int) {
   expect not heard.contains("tosses the coin") and not heard.contains("For a challenge")
 }
 
-// `advice` and `pause` each take up to 15 chimes, in which a player tries to win, or nobody acts.
-type FairStep = plain(Step) | ask(Person) | advice(Person) | pause
+// `advice`, `hurry` and `pause` each take up to 15 chimes, in which a player tries to win, a player
+// rings the bell, or nobody acts.
+type FairStep = plain(Step) | ask(Person) | advice(Person) | hurry(Person) | pause
 
 // The ticket's rules, worked out from the world and the notice that opened the fair.
 type FairModel {
@@ -477,7 +513,8 @@ fn Game.check_asking(edit self, edit model: FairModel, who: Person) {
 fn Game.check_step(edit self, edit model: FairModel, step: Step) {
   (before, was_on) = (@world, model.age is not none)
   @play(step)
-  news = if step is :chime | :work(_, _) { model.step(@world, step is :chime) } else { none }
+  is_chime = step is :chime or (step is :ring(ringer) and can_ring(before, ringer.text))
+  news = if is_chime or step is :work(_, _) { model.step(@world, is_chime) } else { none }
   for name in @outboxes.keys() {
     heard = @take_output(name).text
     if not before.players.has(name) {
@@ -492,7 +529,7 @@ fn Game.check_step(edit self, edit model: FairModel, step: Step) {
 
     expect heard.count("*** Fair") + heard.count("The fair") == if news is none { 0 } else { 1 }
     if news is some(line) {
-      is_actor = step is :work(who, _) and who.text == name
+      is_actor = step is (:work(who, _) | :ring(who)) and who.text == name
       answers = "{prose.differences(@world, name)}\n{prose.census(@world)}\n"
       expect heard.ends_with(if is_actor { line + answers } else { line })
     }
@@ -512,6 +549,7 @@ test "players are told of fairs just what a plain model says" (steps: List<FairS
     match step {
       :plain(it) => game.check_step(edit model, it)
       :ask(who) => game.check_asking(edit model, who)
+      :hurry(who) => for _ in 0..15 { game.check_step(edit model, :ring(who)) }
       :pause => for _ in 0..15 { game.check_step(edit model, :chime) }
       :advice(who) => for _ in 0..15 {
         fair = game.fairground.fair else break
