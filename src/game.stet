@@ -84,13 +84,19 @@ pub fn Game.run(edit self, edit tx: Tx, name: Str, order: Command) {
     other == name or @world.players[other].place == player.place
   }
 
-  // Only an action, a toss or the opening of a fair changes a village, and one that nothing stops
-  // is done.
+  // Only an action, a ring, a toss or the opening of a fair changes a village, and one that nothing
+  // stops is done.
   spec is_fair_on = (old @fairground).fair is not none
   spec is_heard = was.players[name].place == :square and not is_fair_on
   spec is_tossed = order is :toss and is_heard and not was.is_at_limit()
   spec is_opened = order is :fair and is_heard and was.is_whole()
-  claim is_tossed or is_opened or order is :act(_) or identical(@world.versions, was.versions)
+  spec is_rung =
+    order is :ring and was.village_of(name).bell_obstacle(was.players[name].place) is none
+  claim is_tossed
+    or is_opened
+    or is_rung
+    or order is :act(_)
+    or identical(@world.versions, was.versions)
   claim if is_tossed { World.toss returned _ }
   claim if order is :act(action) {
     @world.village_of(name)
@@ -103,9 +109,23 @@ pub fn Game.run(edit self, edit tx: Tx, name: Str, order: Command) {
 
   claim if is_opened { has_opened(old self, self) }
 
-  // A fair is judged after each action, and no other command ends one or touches the record.
+  // A ring brings just one chime and never a toss, and one that's refused changes nothing.
+  claim if is_rung {
+    @world.village_of(name) == was.village_of(name).after_chime()
+  }
+
+  claim if order is :ring {
+    World.toss never called and same_places(was.players, @world.players)
+  }
+
+  claim if order is :ring and not is_rung { identical(@world, was) }
+
+  // A fair is judged after each action, and counts each ring as a chime. No other command ends one
+  // or touches the record.
   claim if order is :act(_) {
     is_judged(old @fairground, @fairground, @world, 0)
+  } else if is_rung {
+    is_judged(old @fairground, @fairground, @world, 1)
   } else {
     is_opened or identical(@fairground, old @fairground)
   }

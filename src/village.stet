@@ -28,6 +28,19 @@ spec fn is_due(village: Village, fact: Fact) -> Bool {
   any it: Consequence { village.countdown(it) == 1 and it.effect == fact }
 }
 
+// Whether each pending consequence has come if it was due in one chime, and is otherwise just one
+// chime nearer, and no thing has changed but by one that was due.
+pub spec fn comes_in_turn(before: Village, after: Village) -> Bool {
+  opaque
+  (every it: Consequence {
+    (before.countdown(it) != 1 or after.state_of(it.effect.thing) == it.effect)
+      and (before.countdown(it) <= 1 or after.countdown(it) == before.countdown(it) - 1)
+  })
+    and every thing: Thing {
+      after.state_of(thing) == before.state_of(thing) or is_due(before, after.state_of(thing))
+    }
+}
+
 // Whether two consequences pull one thing opposite ways, as flooding and draining do.
 spec fn are_rivals(a: Consequence, b: Consequence) -> Bool {
   a.effect.thing == b.effect.thing and a.effect != b.effect
@@ -106,6 +119,7 @@ pub fn Village.after_chime(self) -> Village {
   }
 
   claim every it: Consequence { counts_from(result, it, @countdown(it) - 1) }
+  claim if is_consistent(self) { comes_in_turn(self, result) }
   claim if is_consistent(self) { is_consistent(result) } by { stays_consistent(self, result) }
 
   var next = self
@@ -192,6 +206,9 @@ pub type BellObstacle = out_of_reach | nothing_pending
 
 // Returns what stops a player who stands at `place` from ringing the bell, if anything does.
 pub fn Village.bell_obstacle(self, place: Place) -> BellObstacle? {
+  claim (result is none) == (place == :square and any it: Consequence { @countdown(it) > 0 })
+  claim (result == :out_of_reach) == (place != :square)
+
   if place != :square { return :out_of_reach }
   if @pending().is_empty() { return :nothing_pending }
   none

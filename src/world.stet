@@ -1,6 +1,6 @@
 // All the versions of the village, and who lives in which. Only this module can change them.
 import ./lore { Action, Place, Question }
-import ./village { BellObstacle, Obstacle, Village, is_consistent }
+import ./village { BellObstacle, Obstacle, Village, comes_in_turn, is_consistent }
 
 pub type VersionLimit = Int where 2 <= it <= 16
 pub type Side = heads | tails
@@ -168,6 +168,43 @@ pub fn World.act(edit self, name: Str, action: Action) -> Merger? fails Obstacle
 // Brings a chime to this player's version alone, since what a player does changes no other.
 pub fn World.ring(edit self, name: Str) -> Merger? fails BellObstacle {
   require @players.has(name)
+  spec own = old @home_of(name)
+  spec was = old @village_of(name)
+  claim fails == (was.bell_obstacle((old @players)[name].place) is not none)
+  claim if fails { identical(self, old self) }
+
+  // No other version changes, and none is added.
+  claim every title: Title {
+    title == own or @versions.get(title) == (old @versions).get(title)
+  }
+
+  // The player's neighbors are one chime on, even after a merge, and nobody else is touched.
+  claim same_names(old @players, @players) and same_places(old @players, @players)
+  claim if succeeds {
+    every other, player in old @players {
+      if player.home == own {
+        @village_of(other) == was.after_chime()
+      } else {
+        @players[other] == player
+      }
+    }
+  }
+
+  // No consequence is skipped, and none comes out of turn.
+  claim if succeeds { comes_in_turn(was, @village_of(name)) }
+
+  // The version is gone exactly when a merger is reported, and that says where its players went.
+  claim if succeeds {
+    if result is some(merger) {
+      merger == Merger { gone: own, into: @home_of(name) } and not @versions.has(own)
+    } else {
+      @home_of(name) == own
+    }
+  }
+
+  claim if succeeds {
+    @versions.size == (old @versions).size - if result is none { 0 } else { 1 }
+  }
 
   Player { home, place } = @players[name]
   before = @versions[home]
@@ -177,6 +214,8 @@ pub fn World.ring(edit self, name: Str) -> Merger? fails BellObstacle {
 
 // Gives a version its new village. If that matches another, the version merges into that one.
 fn World.change_version(edit self, home: Title, village: Village) -> Merger? {
+  proved require @versions.has(home) and is_consistent(village)
+
   @versions.swap_remove(home)
   into = add_or_merge(edit @versions, home, village)
   rehouse(edit @players, (_, from) => if from == home { into } else { from })
