@@ -98,7 +98,29 @@ fn open_a_fair(clients: [net.Conn]) {
   }
 }
 
+// Everyone rings at once, first in a whole village, where an open sluice takes ten chimes to run
+// its course, and then in the most versions.
+fn ring_together(clients: [net.Conn]) {
+  _ = ask(clients[0], "go mill\nopen sluice\ngo square")
+  heard = tasks.map(clients, client => ask(client, "ring bell"))
+  if heard.count(it => it.contains("No need: nothing is on its way.")) != max_players - 10 {
+    panic("the bell wasn't rung ten times")
+  }
+
+  for client in clients { _ = ask(client, "toss") }
+  if ask(clients[0], "differences").count(" from ") != max_versions - 1 {
+    panic("there aren't {max_versions} versions")
+  }
+
+  // No village takes more than 17 chimes to come to rest.
+  _ = tasks.map(clients, client => ask(client, "ring bell\n".repeat(17)))
+  if clients.any(client => ask(client, "look").contains("ring bell")) {
+    panic("a village isn't at rest")
+  }
+}
+
 fn main() {
   with_full_server(clients => divide_and_flood(clients))
   with_full_server(clients => open_a_fair(clients))
+  with_full_server(clients => ring_together(clients))
 }
