@@ -249,6 +249,29 @@ test "a merge is announced as a reunion just to those who live in it" {
   expect game.take_output("Cy").text.contains("{reunion}  Differences left: 4 from Heads Town.\n")
 }
 
+test "during a fair, other versions are told of a ring by its old name, and then of its merge" {
+  var game = Game { world: World(4), luck: random.new(1) }, tx = Tx.for_test()
+  for name in ["Ann", "Bob", "Cy", "Dee"] { expect game.join(edit tx, name) }
+
+  // Cy ends up apart from the rest, and Bob's flood is one chime behind Ann's.
+  _ = game.world.toss(game.world.home_of("Cy"), :ladder, Set.of(["Cy"]))
+  _ = game.world.toss(game.world.home_of("Cy"), :milling, Set())
+  game.set_up(:work(:cy, :open_sluice))
+  _ = game.world.toss(game.world.home_of("Ann"), :milling, Set.of(["Ann"]))
+  game.set_up(:chime)
+  game.set_up(:work(:bob, :open_sluice))
+  expect game.type_in(:bob, :who) == "Heads Town: Ann\nTails Town: Bob, Dee\nHeads Town 2: Cy\n"
+  game.fairground.open(fair.Fair { level: 1, requests: [:oven_lit] })
+
+  ring = "A bell rings down the well from Tails Town, and uses one of the fair's chimes.\n"
+  reunion = "*** Tails Town and Heads Town match, and become one. Here now: Ann, Bob, Dee.\n"
+  expect game.type_in(:bob, :ring) == "Bob rings the bell.\n{reunion}"
+  expect game.take_output("Dee").text == "Bob rings the bell.\n{reunion}"
+  expect game.take_output("Ann").text == ring + reunion
+  expect game.take_output("Cy").text
+    == "{ring}A cheer comes up the well: Tails Town has merged into Heads Town.\n"
+}
+
 test "two pairs of villages that match at the same chime both merge, and nobody is moved" {
   var game = Game { world: World(4), luck: random.new(1) }
   for person in Person.all { game.set_up(:come_or_go(person)) }

@@ -646,6 +646,62 @@ test "a fair counts a ring in any version, and none that's refused" {
   })
 }
 
+const bob_rings = "Bob rings the bell.\n"
+
+const ring_from_tails =
+  "A bell rings down the well from Tails Town, and uses one of the fair's chimes.\n"
+
+// Ann opens a fair, and goes to the mill in Heads Town. Bob rings in Tails Town until it's at rest.
+fn ring_four_times_in_tails_town() {
+  join(["ann", "bob"])
+  expect send("ann", "fair\ngo mill").contains("[Heads Town] You are at the mill")
+  expect receive("bob").contains("You are in Tails Town")
+  for ring in 1..=4 {
+    expect send("bob", "ring bell") == if ring == 4 { bob_rings + wilting } else { bob_rings }
+    expect receive("ann") == ring_from_tails
+  }
+}
+
+test "during a fair, another version is told of a ring, and isn't moved on by it" {
+  with_server(seed: flood_seed, () => {
+    ring_four_times_in_tails_town()
+    expect send("ann", "fair").starts_with("Fair 1 closes in 41 chimes.")
+    expect send("ann", "diff").contains("The bees will swarm to the square: here in 3 chimes,")
+    expect send("bob", "ring bell") == no_need_to_ring
+    expect receive("ann") == ""
+  })
+}
+
+test "another version is told of a ring before its reminder or closing, and of none after that" {
+  with_server(seed: flood_seed, () => {
+    ring_four_times_in_tails_town()
+    var is_open = false
+    for ring in 5..=48 {
+      if not send("bob", "look").contains("ring bell") {
+        is_open = not is_open
+        _ = send("bob", "go mill\n{if is_open { "open" } else { "shut" }} sluice\ngo square")
+        wait(1s)
+      }
+
+      expect send("bob", "ring bell").starts_with(bob_rings)
+      expect receive("ann") == match ring {
+        15 | 30 | 40 => "{ring_from_tails}The fair closes in {45 - ring} chimes.\n"
+        45 => "{ring_from_tails}*** Fair 1 has closed, and the mayor is disappointed.\n"
+        46..=48 => ""
+        else => ring_from_tails
+      }
+    }
+  })
+}
+
+test "with no fair on, another version isn't told of a ring" {
+  with_server(() => {
+    divide_ann_and_bob()
+    expect send("ann", "ring bell") == ann_rings
+    expect receive("bob") == ""
+  })
+}
+
 test "a name has to be valid and free, and a dropped connection frees it" {
   with_server(() => {
     join(["ann"])
