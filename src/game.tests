@@ -550,6 +550,15 @@ fn Game.check_step(edit self, edit model: FairModel, step: Step) {
       continue
     }
 
+    if was_on and is_chime and step is :ring(who) and not are_together(before, name, who.text) {
+      town = prose.town(before.home_of(who.text))
+      expect heard.starts_with(
+        "A bell rings down the well from {town}, and uses one of the fair's chimes.\n"
+      )
+    } else {
+      expect not heard.contains("A bell rings")
+    }
+
     expect heard.count("*** Fair") + heard.count("The fair") == if news is none { 0 } else { 1 }
     if news is some(line) {
       is_actor = step is (:work(who, _) | :ring(who)) and who.text == name
@@ -583,6 +592,40 @@ test "players are told of fairs just what a plain model says" (steps: List<FairS
 
         game.check_step(edit model, :chime)
       }
+    }
+  }
+}
+
+type FairAge = Int where 0 <= it < 45
+
+// Returns how many chimes the fair that's on has left, or 0 if none is.
+fn Game.time_left(self) -> Int { @fairground.fair?.chimes_left() else 0 }
+
+// This goes by the fair's own count, so it doesn't matter which command has used the time.
+test "a fair never loses a chime between the clock's without each player being told once" (
+  tossers: List<Person>,
+  age: FairAge,
+  steps: List<Step>,
+  seed: Int,
+) {
+  var game = Game { world: World(6), luck: random.new(seed) }
+  for person in Person.all { game.set_up(:come_or_go(person)) }
+  for person in [Person.ann] + tossers { game.set_up(:toss(person)) }
+
+  // Nobody can grant this, so the fair ends only when its time is up.
+  game.fairground.open(fair.Fair { level: 1, requests: [:oven_lit, :oven_cold] })
+  for _ in 0..age { game.set_up(:chime) }
+
+  // This gives most versions something to ring for.
+  for person in Person.all { game.set_up(:work(person, :ladder_to_orchard)) }
+  for step in steps + Person.all.map(person => Step.ring(person)) {
+    (before, had) = (game.world, game.time_left())
+    game.play(step)
+    lost = if step is :chime { 0 } else { had - game.time_left() }
+    for name in game.world.players.keys() {
+      heard = game.take_output(name).text
+      if had == 0 or not before.players.has(name) { continue }
+      expect heard.count(" rings the bell.") + heard.count("A bell rings") == lost
     }
   }
 }

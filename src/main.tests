@@ -694,6 +694,21 @@ test "another version is told of a ring before its reminder or closing, and of n
   })
 }
 
+test "when players in two versions ring at once during a fair, each is told of every ring once" {
+  with_server(seed: flood_seed, () => {
+    players = ["ann", "bob", "cy", "di"]
+    join(players)
+    _ = send("ann", "fair")
+    rings = "ring bell\n".repeat(3)
+    replies = simulate(only: [], () => tasks.map(players, player => send(player, rings)))
+    heard = List.filled_by(players.size, at => replies[at] + receive(players[at]))
+
+    // Heads Town is at rest after three rings, and Tails Town after four.
+    expect heard.all(it => it.count("rings the bell.") + it.count("A bell rings") == 3 + 4)
+    expect send("ann", "fair").starts_with("Fair 1 closes in 38 chimes.")
+  })
+}
+
 test "with no fair on, another version isn't told of a ring" {
   with_server(() => {
     divide_ann_and_bob()
