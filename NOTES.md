@@ -1,9 +1,7 @@
 # Notes
 
 ## Open questions
-- **Does a ring bring a chime to the other versions too?** The ticket's cases all have a whole village. The clock chimes
-  in every version, but SPEC.md and rule 3 say that an action changes only its own. So here a ring moves on just the
-  ringer's version, and only what's pending there lets it be rung. A fair counts it all the same.
+None.
 
 ## Rules that must always hold
 1. Two villages merge only when all their objects and pending consequences match. Where the players stand doesn't count.
@@ -18,6 +16,7 @@
 10. The record shows only real wins, and never gets worse.
 11. Ringing the bell skips no consequence, and brings none out of turn.
 12. A fair counts every chime, rung or not.
+13. During a fair, every player is told of each ring exactly once, whichever version it's rung in.
 
 ## Other rules
 - One clock chimes in all the versions at once, even where nobody lives. A chime may be as short as the host likes.
@@ -38,10 +37,11 @@
 
 ## The bell
 - `ring bell` needs the square, and then something pending in the player's own version. A refused ring changes nothing, and only that player is told.
-- A ring is an extra chime in the ringer's version. The clock's own chimes keep their times.
+- A ring is an extra chime in the ringer's version alone. The clock's own chimes keep their times.
 - Everyone in that version hears the ring, and then the chime's usual news, with any merge. As at any chime, there's no count of the differences left.
 - A ring adds nothing to the mayor's wait, so it never brings a toss. One that brings a merge or ends a fair starts the wait again.
 - During a fair, a ring in any version is one of the fair's chimes, with the usual reminders, win or closing.
+- Those who were in another version just before such a ring are told of it, wherever they stand, ahead of any other news that it brings. The line names the ringer's version as it was called then. With no fair on, they hear only of a merge.
 - Whenever the bell can be rung, a player's surroundings list `ring bell` last under `You could:`.
 - The bell has no state, so it's never a difference or a request.
 

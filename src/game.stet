@@ -187,13 +187,16 @@ fn Game.act(edit self, edit tx: Tx, name: Str, action: Action) {
 
 // The mayor's wait counts only the clock's chimes, so the mayor doesn't hear this one.
 fn Game.ring(edit self, edit tx: Tx, name: Str) {
+  home = @world.home_of(name)
   before = @world.village_of(name)
   witnesses = @neighbors(name)
+  others = @outboxes.keys().filter(other => @world.home_of(other) != home)
   merger = @world.ring(name) catch obstacle {
     return @tell(edit tx, name, prose.bell_refusal(obstacle))
   }
 
   @tell_all(edit tx, witnesses, "{name} rings the bell.")
+  if @fairground.is_busy() { @tell_all(edit tx, others, prose.distant_ring(home)) }
   for line in prose.chime_news(before) { @tell_all(edit tx, witnesses, line) }
   if merger is some(merged) { @celebrate(edit tx, [merged]) }
   @proclaim(edit tx, @fairground.hear_chime(@world))

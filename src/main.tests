@@ -641,6 +641,8 @@ test "a fair counts a ring in any version, and none that's refused" {
     _ = send("ann", "fair")
     _ = send("bob", "ring bell\ngo mill\nring bell")
     expect send("ann", "ring bell\n".repeat(4)).ends_with(no_need_to_ring)
+    ring = "A bell rings down the well from Heads Town, and uses one of the fair's chimes.\n"
+    expect receive("bob") == ring.repeat(3)
     expect send("bob", "fair").starts_with("Fair 1 closes in 41 chimes.")
     expect send("bob", "go garden").contains("The chewed cabbages will wilt in 3 chimes.")
   })

@@ -143,6 +143,10 @@ pub fn distant_toss(title: Title, division: Division) -> Text {
   "A coin rings down the well: {town(title)} divides into {town(division.heads)} and {town(division.tails)}."
 }
 
+pub fn distant_ring(title: Title) -> Text {
+  "A bell rings down the well from {town(title)}, and uses one of the fair's chimes."
+}
+
 pub fn reunion(merger: Merger, residents: [Text]) -> Text {
   "*** {town(merger.gone)} and {town(merger.into)} match, and become one. Here now: {residents.join(", ")}."
 }

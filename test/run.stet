@@ -119,8 +119,22 @@ fn ring_together(clients: [net.Conn]) {
   }
 }
 
+// Everyone rings at once during a fair, in both of its versions, and is told of each ring once.
+fn ring_during_a_fair(clients: [net.Conn]) {
+  _ = ask(clients[0], "fair")
+  replies = tasks.map(clients, client => ask(client, "ring bell\n".repeat(17)))
+  for at, client in clients {
+    heard = replies[at] + ask(client, "fair")
+    (near, far) = (heard.count("rings the bell."), heard.count("A bell rings down the well"))
+    if near == 0 or far == 0 or not heard.contains("Fair 1 closes in {45 - near - far} chimes.") {
+      panic("a player wasn't told of each ring once")
+    }
+  }
+}
+
 fn main() {
   with_full_server(clients => divide_and_flood(clients))
   with_full_server(clients => open_a_fair(clients))
   with_full_server(clients => ring_together(clients))
+  with_full_server(clients => ring_during_a_fair(clients))
 }
