@@ -789,6 +789,41 @@ test "a mistake gets advice, and an overlong line ends the connection" {
   })
 }
 
+test "a direction control is left out of a command, and other controls and bad UTF-8 are refused" {
+  with_server(() => {
+    join(["ann"])
+    expect send("ann", "say שלום\u{200f}") == "Ann says: שלום\n"
+    expect send("ann", "say a\u{202e}b") == "Ann says: ab\n"
+    expect send("ann", "\u{200e}look").starts_with("[The village] You are in the square")
+    expect send("ann", "say \u{200f}") == "Put your message after that word.\n"
+    expect send("ann", "\u{200f}") == ""
+    expect send("ann", "say a\x1bb") == "Please use plain text.\n"
+
+    // Without the mark in their midst, these bytes would be another one.
+    split_mark = concat(["say a", [0xe2, 0x80], "\u{200f}", [0x8f], "\n"])
+    expect write_bytes("ann", split_mark, 200ms).bytes() == "Please use plain text.\n"
+  })
+}
+
+test "a direction control is left out of a name" {
+  with_server(() => {
+    join(["ann"])
+    expect send("bob", "Bob\u{200e}").contains("\nWelcome, Bob.")
+    expect send("other", "\u{200f}ann").ends_with("\nThat name is taken. What's your name?\n")
+  })
+}
+
+test "direction controls count toward a line's length, and a line of them takes no turn" {
+  with_server(() => {
+    join(["ann"])
+    expect send("ann", "{"\u{200f}\n".repeat(100)}say hi") == "Ann says: hi\n"
+    expect send("ann", "say {"a".repeat(505)}\u{200f}") == "Ann says: {"a".repeat(505)}\n"
+
+    reply = write_bytes("ann", "say {"a".repeat(506)}\u{200f}\n", 1s)
+    expect reply.bytes() == "That line is too long. Goodbye.\n" and reply.is_closed()
+  })
+}
+
 test "a flood of commands is slowed to five a second, and none is lost" {
   with_server(() => {
     join(["ann", "bob"])
