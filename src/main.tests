@@ -824,6 +824,58 @@ test "direction controls count toward a line's length, and a line of them takes 
   })
 }
 
+const direction_controls =
+  "\u{61c}\u{200e}\u{200f}\u{202a}\u{202b}\u{202c}\u{202d}\u{202e}\u{2066}\u{2067}\u{2068}\u{2069}"
+
+table Plain | line: Str {
+  empty     | ""
+  spaces    | " \t "
+  name      | " ann "
+  taken     | "BOB"
+  walk      | "go to the mill"
+  talk      | "say  שלום é "
+  wish      | "wish مرحبا"
+  wordless  | "say "
+  escape    | "say a\x1bb"
+  separator | "wish a\u{2028}b"
+  quit      | "quit"
+}
+
+// Each mark is a place in the line, and one of the direction controls.
+data Pasted { plain: Plain, marks: [(u8, u8); 3] }
+
+fn Pasted.line(self) -> Text {
+  controls = direction_controls.char_list()
+  var chars = @plain.line.char_list()
+  for (at, which) in @marks {
+    chars.insert(Int(at) % (chars.size + 1), controls[Int(which) % controls.size])
+  }
+
+  Text.from_chars(chars)
+}
+
+// Returns all that a new client and Bob read, while the client sends these lines. After two
+// of them it gives a good name, so that the rest are commands.
+fn transcript(lines: [Text]) -> Text {
+  var heard = ""
+  with_server(() => {
+    join(["bob"])
+    for line in lines[..2] + ["cy"] + lines[2..] {
+      heard.add(send("client", line) + receive("bob"))
+    }
+  })
+
+  heard
+}
+
+test "direction controls make no difference to any line, and nobody is sent a control" (
+  lines: [Pasted; 6],
+) {
+  heard = transcript(lines.map(it => it.line()))
+  expect heard == transcript(lines.map(it => "{it.plain.line}"))
+  expect heard.char_list().all(char => char == '\n' or not char.is_unsafe_to_print())
+}
+
 test "a flood of commands is slowed to five a second, and none is lost" {
   with_server(() => {
     join(["ann", "bob"])
