@@ -17,6 +17,7 @@ None.
 11. Ringing the bell skips no consequence, and brings none out of turn.
 12. A fair counts every chime, rung or not.
 13. During a fair, every player is told of each ring exactly once, whichever version it's rung in.
+14. No player is ever sent a direction control or a control character that someone typed.
 
 ## Other rules
 - One clock chimes in all the versions at once, even where nobody lives. A chime may be as short as the host likes.
@@ -30,7 +31,9 @@ None.
 - A player has to stand where a thing is to act on it, and ends up where the thing does. Walking takes no time.
 - Everyone in a version hears its actions, consequences and `say`, and everyone hears a `wish`, wherever they stand.
 - A name is 1 to 16 ASCII letters, in any case, and is free again when its player leaves. A client that is silent for a minute before giving one is dropped, but a player may stay silent for good.
-- A blank line is ignored, and isn't a command. A line with a control character is refused. One over 512 bytes ends the connection.
+- Twelve direction controls (U+061C, U+200E, U+200F, U+202A to U+202E, and U+2066 to U+2069) are left out of any line, a name too, and the rest is read as usual. So a line with nothing else is blank.
+- A player's blank line is ignored, and isn't a command. At the name prompt it's a bad name.
+- A line with any other control character is refused, and so is one that isn't UTF-8 as it was sent. One over 512 bytes, counting its direction controls, ends the connection.
 - After a burst of 20, a player's commands are slowed to 5 a second, and joining counts as one. A new connection takes over the allowance of the last one that ended, so reconnecting gains nothing.
 - A player is dropped if they fall 4 MB behind, or if a send to them is stuck for a minute.
 - At most 256 clients are connected at once, with no limit for each address.

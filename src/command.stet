@@ -26,10 +26,26 @@ pub table Mistake | advice: Str {
   no_place        | "You can go to the square, mill, meadow, garden, orchard or bakery."
 }
 
+table is_direction_control(char: Char) -> Bool {
+  '\u{61c}' or '\u{200e}' or '\u{200f}' => true
+  '\u{202a}'..='\u{202e}'               => true
+  '\u{2066}'..='\u{2069}'               => true
+  else                                  => false
+}
+
+// Leaves out the direction controls, which pasted text can have and a player can't see. The line
+// has to be UTF-8 with them in, or the bytes on either side of one could join to make a character.
+fn text_of(line: [u8]) -> Text? {
+  Text.from_chars((try line.utf8()).char_list().filter(char => not is_direction_control(char)))
+}
+
+pub fn is_blank(line: [u8]) -> Bool { text_of(line) is some(text) and text.trim().is_empty() }
+
 // Returns the name with a capital, so that "ann" and "ANN" are the same player. Everyone sees a
 // name, so it has only letters, and can't pass for a message.
 pub fn parse_name(line: [u8]) -> Text? {
-  name = (try line.utf8()).trim()
+  text = try text_of(line)
+  name = text.trim()
   if not (1 <= name.size <= max_name_size and name.bytes.all(byte => byte.is_letter())) {
     return none
   }
@@ -38,7 +54,7 @@ pub fn parse_name(line: [u8]) -> Text? {
 }
 
 pub fn parse(line: [u8]) -> Command fails Mistake {
-  text = line.utf8() else fail Mistake.unprintable
+  text = text_of(line) else fail Mistake.unprintable
 
   // With a control character, a message could pass for someone else's, or take over a terminal.
   if text.char_list().any(char => char.is_unsafe_to_print()) { fail Mistake.unprintable }

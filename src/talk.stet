@@ -39,7 +39,7 @@ pub fn handle_connection(edit connection: listener.Connection) {
       () => has_output(seat.name),
     ) else continue
 
-    if line.trim().is_empty() { continue }
+    if command.is_blank(line) { continue }
 
     // News goes on while a command waits, or it would pile up and count against the player.
     while turns.try_take() is :wait(delay) {
