@@ -730,6 +730,22 @@ test "a name has to be valid and free, and a dropped connection frees it" {
   })
 }
 
+test "a client can quit at the name prompt, and no player is told" {
+  with_server(() => {
+    join(["ann", "bob"])
+    expect send("other", "\u{200f}ann").ends_with("That name is taken. What's your name?\n")
+    refused = write_bytes("other", " QUIT \n", 1s)
+    expect refused.bytes() == "Goodbye.\n" and refused.is_closed()
+
+    fresh = write_bytes("new", "quit\n", 1s)
+    expect fresh.bytes().ends_with("\nWhat's your name?\nGoodbye.\n") and fresh.is_closed()
+
+    expect receive("bob") == ""
+    expect send("ann", "who") == "The village: Ann, Bob\n"
+    expect send("quito", "quito").contains("\nWelcome, Quito.")
+  })
+}
+
 test "of clients that ask for a name at once, one gets it" {
   with_server(() => {
     replies = simulate(only: [], () => tasks.map_index(3, i => { send("client-{i}", "ann") }))
