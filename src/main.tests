@@ -746,6 +746,50 @@ test "a client can quit at the name prompt, and no player is told" {
   })
 }
 
+// What a client may send before it quits.
+table Earlier | line: Str {
+  blank       | ""
+  bad_name    | "a b"
+  taken_name  | "ann"
+  free_name   | "eve"
+}
+
+table Padding | text: Str {
+  nothing     | ""
+  spaces      | "  "
+  mark        | "\u{200f}"
+}
+
+test "quit ends a connection at any point, however it's typed, and only a player's leaving is told" (
+  earlier: [Earlier?; 3],
+  capitals: [Bool; 4],
+  before: Padding,
+  after: Padding,
+) {
+  word = List.filled_by(4, at => "{(if capitals[at] { "QUIT" } else { "quit" })[at..=at]}").join("")
+  with_server(() => {
+    join(["ann"])
+    _ = receive("client")
+    for it in earlier {
+      if it is some(sent) { _ = send("client", sent.line) }
+    }
+
+    reply = write_bytes("client", "{before.text}{word}{after.text}\nghost\n", 1s)
+    expect reply.bytes() == "Goodbye.\n" and reply.is_closed()
+    expect receive("ann")
+      == if earlier.has(:free_name) {
+        "Eve arrives in the village.\nEve leaves the village.\n"
+      } else {
+        ""
+      }
+  })
+}
+
+test "any other command, or a word like quit, is still a name" {
+  name = each("Look", "Help", "Who", "Say", "Fair", "Q", "Qui", "Quits", "Acquit", "Quitquit")
+  with_server(() => expect send("client", name).contains("\nWelcome, {name}."))
+}
+
 test "of clients that ask for a name at once, one gets it" {
   with_server(() => {
     replies = simulate(only: [], () => tasks.map_index(3, i => { send("client-{i}", "ann") }))
