@@ -31,6 +31,7 @@ None.
 - A player has to stand where a thing is to act on it, and ends up where the thing does. Walking takes no time.
 - Everyone in a version hears its actions, consequences and `say`, and everyone hears a `wish`, wherever they stand.
 - A name is 1 to 16 ASCII letters, in any case, and is free again when its player leaves. A client that is silent for a minute before giving one is dropped, but a player may stay silent for good.
+- `quit` is never a name. At the name prompt, in any case and even after a refused name, it gets `Goodbye.` and ends the connection, and no player is told.
 - Twelve direction controls (U+061C, U+200E, U+200F, U+202A to U+202E, and U+2066 to U+2069) are left out of any line, a name too, and the rest is read as usual. So a line with nothing else is blank.
 - A player's blank line is ignored, and isn't a command. At the name prompt it's a bad name.
 - A line with any other control character is refused, and so is one that isn't UTF-8 as it was sent. One over 512 bytes, counting its direction controls, ends the connection.

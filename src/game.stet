@@ -163,7 +163,7 @@ pub fn Game.run(edit self, edit tx: Tx, name: Str, order: Command) {
     :wish(message) => @wish(edit tx, name, message)
     :who => @tell(edit tx, name, prose.census(@world))
     :quit => {
-      @tell(edit tx, name, "Goodbye.")
+      @tell(edit tx, name, prose.goodbye)
       @outboxes.at_to_edit(name).close()
     }
   }

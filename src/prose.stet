@@ -11,6 +11,8 @@ pub const greeting = """
   What's your name?
   """
 
+pub const goodbye = "Goodbye."
+
 pub const help = """
   look           see what's around you, and what you can do there
   go PLACE       walk to the square, mill, meadow, garden, orchard or bakery

@@ -30,7 +30,7 @@ fn leave(name: Str) {
 pub fn handle_connection(edit connection: listener.Connection) {
   connection.send("{prose.greeting}\n")
   turns = Turns()
-  seat = take_seat(edit connection, turns)
+  seat = take_seat(edit connection, turns) else return connection.send("{prose.goodbye}\n")
   connection.idle_timeout = forever  // A player may only listen. TCP keepalive drops a dead one.
   while send_output(edit connection, seat.name) {
     line = connection.read_line_or(
@@ -66,14 +66,16 @@ fn send_output(edit connection: listener.Connection, name: Str) -> Bool {
   }
 }
 
-// Asks until the client gives a name that's valid and free.
-fn take_seat(edit connection: listener.Connection, turns: Turns) -> Seat {
+// Asks until the client gives a name that's valid and free. Returns none if it quits instead.
+fn take_seat(edit connection: listener.Connection, turns: Turns) -> Seat? {
   loop {
     connection.mark_idle()
     name = command.parse_name(connection.read_line(max_line_size)) else {
       connection.send("A name is 1 to {command.max_name_size} letters. What's your name?\n")
       continue
     }
+
+    if name == "Quit" { return none }
 
     // Everyone hears of an arrival, so it takes a turn.
     while turns.try_take() is :wait(delay) {
