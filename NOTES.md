@@ -36,8 +36,8 @@ None.
 - A player's blank line is ignored, and isn't a command. At the name prompt it's a bad name.
 - A line with any other control character is refused, and so is one that isn't UTF-8 as it was sent. One over 512 bytes, counting its direction controls, ends the connection.
 - After a burst of 20, a player's commands are slowed to 5 a second, and joining counts as one. A new connection takes over the allowance of the last one that ended, so reconnecting gains nothing.
-- A player is dropped if they fall 4 MB behind, or if a send to them is stuck for a minute.
-- At most 256 clients are connected at once, with no limit for each address.
+- A player is dropped if they fall 4 MB behind, or if a send to them shows no progress for a minute. Progress shows in steps of up to about 360 KB, so one with a backlog who reads less than about 6 KB a second may be dropped, though they keep reading.
+- At most 256 clients are connected at once. Once 192 seats are taken, an Internet address (for IPv6, a /48) that holds 128 gets no more, and the last 32 are kept for addresses that hold fewer than eight. An address on the server's own machine or a private network has no such limit. This limit is from the server library's documentation, and is untested.
 
 ## The bell
 - `ring bell` needs the square, and then something pending in the player's own version. A refused ring changes nothing, and only that player is told.
