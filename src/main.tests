@@ -1,7 +1,9 @@
 // These tests run the real main on a simulated network and clock, so a wait takes no time and a
 // race can be repeated.
 import tasks
-import server/scenarios { checkpoint, close, send_sigterm, wait, write_bytes, write_bytes_until }
+import server/scenarios {
+  checkpoint, close, run_command, send_sigterm, wait, write_bytes, write_bytes_until,
+}
 
 with scenarios
 
@@ -528,6 +530,51 @@ test "each ring brings a chime's news to the whole village, until nothing is pen
   })
 }
 
+test "rings bake a pie and strand the cat, who can be rescued only with the ladder" {
+  with_server(() => {
+    join(["ann"])
+    _ = send("ann", "go mill\ncarry ladder to orchard\ngo bakery\nlight oven\ngo square")
+    expect send("ann", "ring bell\n".repeat(2)) == ann_rings.repeat(2)
+    expect send("ann", "ring bell") == """
+      Ann rings the bell.
+      Dong! The children fill the basket with apples.
+      Dong! The bees swarm into the square.
+        The baker rolls up her sleeves: a pie will be ready in 4 chimes.
+
+      """
+    expect send("ann", "ring bell\n".repeat(3)) == ann_rings.repeat(3)
+    expect send("ann", "ring bell")
+      == "{ann_rings}Dong! The baker sets a pie on the upstairs windowsill.\n"
+    expect send("ann", "ring bell") == no_need_to_ring
+
+    _ = send("ann", "go orchard")
+    expect send("ann", "carry ladder to bakery") == """
+      Ann leans the ladder on the bakery.
+        The cat looks at the pie, and then at the ladder: the cat will get onto the roof in 2 chimes.
+
+      """
+    _ = send("ann", "go square")
+    expect send("ann", "ring bell") == ann_rings
+    expect send("ann", "ring bell") == """
+      Ann rings the bell.
+      Dong! The cat leaps for the pie, misses, and is stuck on the roof.
+        There is alarm on the bakery roof: the pigeons will flee to the garden in 2 chimes.
+
+      """
+
+    _ = send("ann", "go bakery\ncarry ladder to mill\ngo bakery")
+    expect send("ann", "rescue cat") == "You can only do that when the ladder is at the bakery.\n"
+    _ = send("ann", "go mill\ncarry ladder to bakery")
+    expect send("ann", "rescue cat\neat pie") == """
+      Ann fetches the cat down, and gets no thanks.
+        The cat looks at the pie, and then at the ladder: the cat will get onto the roof in 2 chimes.
+      Ann eats the whole pie, for the good of the village.
+        The baker rolls up her sleeves: a pie will be ready in 4 chimes.
+
+      """
+  })
+}
+
 test "the bell is the last thing that a player could do in the square" {
   with_server(() => {
     join(["ann"])
@@ -826,6 +873,26 @@ test "by default the clock chimes every 5 seconds, and tosses pause at 4 version
   })
 }
 
+test "a server that's given a bad option, or no address, names the option and exits with 2" {
+  (arguments, option) = each(
+    ("--listen 127.0.0.1:8091 --max-versions 1", "--max-versions"),
+    ("--listen 127.0.0.1:8091 --max-versions 17", "--max-versions"),
+    ("--listen 127.0.0.1:8091 --chime 0s", "--chime"),
+    ("", "--listen"),
+  )
+  with_server(() => {
+    ending = run_command(arguments)
+    expect ending.exit_code == 2 and ending.stderr.starts_with("error: {option} ")
+  })
+}
+
+test "a server whose port is in use exits with 1" {
+  with_server(() => {
+    join(["ann"])
+    expect run_command("--listen 127.0.0.1:8090").exit_code == 1
+  })
+}
+
 test "help lists the commands" {
   with_server(() => {
     join(["ann"])
@@ -833,6 +900,32 @@ test "help lists the commands" {
       "look", "go", "differences", "say", "wish", "who", "ring", "toss", "fair", "record",
       "almanac", "quit",
     ]
+    expect send("ann", "help")
+      .contains("\ngo PLACE       walk to the square, mill, meadow, garden, orchard or bakery\n")
+  })
+}
+
+test "d is short for differences, but go needs just one place, and quit takes no other word" {
+  with_server(() => {
+    join(["ann"])
+    expect send("ann", "d") == "There is only one village, and it agrees with itself.\n"
+    for line in ["go", "go mill now"] {
+      expect send("ann", line)
+        == "You can go to the square, mill, meadow, garden, orchard or bakery.\n"
+    }
+
+    expect send("ann", "quit now") == "Nobody here knows how to do that. Try: look, or help\n"
+    expect send("ann", "who") == "The village: Ann\n"
+  })
+}
+
+test "a tab is blank by itself but refused in a message, and a wish needs a message before a well" {
+  with_server(() => {
+    join(["ann"])
+    expect send("ann", "\t") == ""
+    expect send("ann", "say a\tb") == "Please use plain text.\n"
+    _ = send("ann", "go mill")
+    expect send("ann", "wish") == "Put your message after that word.\n"
   })
 }
 
