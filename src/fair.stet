@@ -97,7 +97,7 @@ spec fn is_announced(before: Fairground, after: Fairground, world: World, news: 
 
 pub fn Fairground.new() -> Fairground { Fairground {} }
 
-pub fn Fairground.is_busy(self) -> Bool { @fair is not none }
+pub fn Fairground.is_fair_on(self) -> Bool { @fair is not none }
 
 pub fn Fairground.open(edit self, fair: Fair) {
   require @fair is none and fair.level == @level and fair.age == 0

@@ -40,7 +40,7 @@ test "an action wins a fair only if it leaves every request true" {
   expect fairground.hear_action(world) is none
   work(edit world, :ladder_to_bakery)
   expect fairground.hear_action(world) is some(:won(Fair { level: 1, age: 0, .. }))
-  expect fairground.level == 2 and not fairground.is_busy()
+  expect fairground.level == 2 and not fairground.is_fair_on()
   expect fairground.hear_action(world) is none
 }
 

@@ -52,7 +52,7 @@ pub fn Game.leave(edit self, edit tx: Tx, name: Str) {
   home = @world.home_of(name)
   @world.leave(name)
   @outboxes.remove(name)
-  @tell_all(edit tx, @outboxes.keys(), "{name} leaves {prose.town_in(@world, home)}.")
+  @tell_everyone(edit tx, "{name} leaves {prose.town_in(@world, home)}.")
 }
 
 // Whether a fair of the server's level has just been opened, and played out from just the world
@@ -153,7 +153,7 @@ pub fn Game.run(edit self, edit tx: Tx, name: Str, order: Command) {
     }
     :act(action) => {
       @act(edit tx, name, action)
-      @proclaim(edit tx, @fairground.hear_action(@world))
+      @handle_fair_news(edit tx, @fairground.hear_action(@world))
     }
     :ring => @ring(edit tx, name)
     :toss => @ask_for_toss(edit tx, name)
@@ -181,7 +181,7 @@ fn Game.act(edit self, edit tx: Tx, name: Str, action: Action) {
 
   @tell_all(edit tx, witnesses, "{name} {action.deed}.")
   for line in prose.omens(before, @world.village_of(name)) { @tell_all(edit tx, witnesses, line) }
-  if merger is some(merged) { @celebrate(edit tx, [merged]) }
+  if merger is some(merged) { @handle_mergers(edit tx, [merged]) }
   if not @world.is_whole() { @tell(edit tx, name, prose.progress(@world, name)) }
 }
 
@@ -196,10 +196,10 @@ fn Game.ring(edit self, edit tx: Tx, name: Str) {
   }
 
   @tell_all(edit tx, witnesses, "{name} rings the bell.")
-  if @fairground.is_busy() { @tell_all(edit tx, others, prose.distant_ring(home)) }
+  if @fairground.is_fair_on() { @tell_all(edit tx, others, prose.distant_ring(home)) }
   for line in prose.chime_news(before) { @tell_all(edit tx, witnesses, line) }
-  if merger is some(merged) { @celebrate(edit tx, [merged]) }
-  @proclaim(edit tx, @fairground.hear_chime(@world))
+  if merger is some(merged) { @handle_mergers(edit tx, [merged]) }
+  @handle_fair_news(edit tx, @fairground.hear_chime(@world))
 }
 
 fn Game.wish(edit self, edit tx: Tx, name: Str, message: Str) {
@@ -209,13 +209,13 @@ fn Game.wish(edit self, edit tx: Tx, name: Str, message: Str) {
   }
 
   line = "{name} calls through the well from {prose.town_in(@world, home)}: {message}"
-  @tell_all(edit tx, @outboxes.keys(), line)
+  @tell_everyone(edit tx, line)
 }
 
 fn Game.ask_for_toss(edit self, edit tx: Tx, name: Str) {
   if @world.players[name].place != :square { return @tell(edit tx, name, prose.mayor_is_elsewhere) }
 
-  if @fairground.is_busy() {
+  if @fairground.is_fair_on() {
     return @tell(edit tx, name, "The mayor is busy with the fair.")
   }
 
@@ -257,7 +257,7 @@ fn Game.carry_out(edit self, edit tx: Tx, toss: Toss) {
     if before.is_whole() { @tell(edit tx, name, prose.first_steps) }
   }
 
-  @celebrate(edit tx, division.mergers)
+  @handle_mergers(edit tx, division.mergers)
 }
 
 fn Game.ask_for_fair(edit self, edit tx: Tx, name: Str) {
@@ -280,8 +280,8 @@ fn Game.open_fair(edit self, edit tx: Tx, name: Str) {
 
   plan = opening.plan(edit @luck, @world, @fairground.level)
   @fairground.open(plan.fair)
-  @tell_all(edit tx, @outboxes.keys(), "*** {name} opens fair {plan.fair.level}.")
-  @tell_all(edit tx, @outboxes.keys(), prose.notice(plan.fair, @world.village_of(name)))
+  @tell_everyone(edit tx, "*** {name} opens fair {plan.fair.level}.")
+  @tell_everyone(edit tx, prose.notice(plan.fair, @world.village_of(name)))
   for at, toss in plan.tosses {
     invariant at == 0
       or (identical(@world, plan.tosses[at - 1].after) and @mayor.chimes_waited == 0)
@@ -290,14 +290,14 @@ fn Game.open_fair(edit self, edit tx: Tx, name: Str) {
   }
 }
 
-// Tells everyone any news of the fair. If it has ended, the mayor's wait starts again.
-fn Game.proclaim(edit self, edit tx: Tx, news: FairNews?) {
+// Tells everyone any news of the fair, and starts the mayor's wait again if the fair has ended.
+fn Game.handle_fair_news(edit self, edit tx: Tx, news: FairNews?) {
   claim @mayor.chimes_waited
     == if news is not none and @fairground.fair is none { 0 } else { old @mayor.chimes_waited }
 
   known = news else return
-  @tell_all(edit tx, @outboxes.keys(), prose.fair_news(known))
-  if not @fairground.is_busy() { @mayor.start_waiting() }
+  @tell_everyone(edit tx, prose.fair_news(known))
+  if not @fairground.is_fair_on() { @mayor.start_waiting() }
 }
 
 spec fn is_one_chime_on(before: World, after: World) -> Bool {
@@ -347,10 +347,12 @@ pub fn Game.chime(edit self, edit tx: Tx) {
   }
 
   mergers = @world.chime()
-  @celebrate(edit tx, mergers)
+  @handle_mergers(edit tx, mergers)
 
   // The mayor doesn't wait to toss during a fair, even at the chime that ends it.
-  if @fairground.is_busy() { return @proclaim(edit tx, @fairground.hear_chime(@world)) }
+  if @fairground.is_fair_on() {
+    return @handle_fair_news(edit tx, @fairground.hear_chime(@world))
+  }
 
   // A merge has just begun the mayor's wait again, and this chime is no part of the new one.
   if mergers.is_empty() and @mayor.hear_chime(@world) {
@@ -359,7 +361,8 @@ pub fn Game.chime(edit self, edit tx: Tx) {
   }
 }
 
-fn Game.celebrate(edit self, edit tx: Tx, mergers: [Merger]) {
+// Starts the mayor's wait again if any villages have merged, and tells everyone of it.
+fn Game.handle_mergers(edit self, edit tx: Tx, mergers: [Merger]) {
   claim @mayor.chimes_waited == if mergers.is_empty() { old @mayor.chimes_waited } else { 0 }
 
   if mergers.is_empty() { return }
@@ -372,11 +375,15 @@ fn Game.celebrate(edit self, edit tx: Tx, mergers: [Merger]) {
   }
 
   if not @world.is_whole() { return }
-  @tell_all(edit tx, @outboxes.keys(), prose.whole_again)
-  if not @fairground.is_busy() { @tell_all(edit tx, @outboxes.keys(), prose.challenge) }
+  @tell_everyone(edit tx, prose.whole_again)
+  if not @fairground.is_fair_on() { @tell_everyone(edit tx, prose.challenge) }
 }
 
 pub fn Game.tell(edit self, edit tx: Tx, name: Str, text: Str) { @tell_all(edit tx, [name], text) }
+
+fn Game.tell_everyone(edit self, edit tx: Tx, text: Str) {
+  @tell_all(edit tx, @outboxes.keys(), text)
+}
 
 fn Game.tell_all(edit self, edit tx: Tx, names: [Text], text: Str) {
   one_copy: Frozen<Text> = Frozen.of(text)

@@ -403,7 +403,7 @@ fn Game.type_in(edit self, who: Person, order: Command) -> Text {
 // heard.
 fn Game.win_fair(edit self, who: Person) -> Text {
   var heard = ""
-  while @fairground.is_busy() {
+  while @fairground.is_fair_on() {
     @play(:chime)
     @follow_advice(who)
     heard.add(@take_output(who.text).text)
