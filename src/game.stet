@@ -172,34 +172,39 @@ pub fn Game.run(edit self, edit tx: Tx, name: Str, order: Command) {
 // Returns all who live in this player's version, including the player.
 fn Game.neighbors(self, name: Str) -> List<Text> { @world.residents(@world.home_of(name)) }
 
+fn Game.players_outside(self, title: Title) -> List<Text> {
+  @outboxes.keys().filter(name => @world.home_of(name) != title)
+}
+
 fn Game.act(edit self, edit tx: Tx, name: Str, action: Action) {
-  before = @world.village_of(name)
-  witnesses = @neighbors(name)
+  (before, witnesses) = (@world.village_of(name), @neighbors(name))
   merger = @world.act(name, action) catch obstacle {
     return @tell(edit tx, name, prose.refusal(obstacle))
   }
 
-  @tell_all(edit tx, witnesses, "{name} {action.deed}.")
-  for line in prose.omens(before, @world.village_of(name)) { @tell_all(edit tx, witnesses, line) }
-  if merger is some(merged) { @handle_mergers(edit tx, [merged]) }
+  news = prose.action_news(name, action, before, @world.village_of(name))
+  @handle_change(edit tx, witnesses, news, merger)
   if not @world.is_whole() { @tell(edit tx, name, prose.progress(@world, name)) }
 }
 
-// The mayor's wait counts only the clock's chimes, so the mayor doesn't hear this one.
+// A ring is a chime for the fair, but not for the mayor, whose wait counts only the clock's.
 fn Game.ring(edit self, edit tx: Tx, name: Str) {
   home = @world.home_of(name)
-  before = @world.village_of(name)
-  witnesses = @neighbors(name)
-  others = @outboxes.keys().filter(other => @world.home_of(other) != home)
+  (before, witnesses, others) = (@world.versions[home], @neighbors(name), @players_outside(home))
   merger = @world.ring(name) catch obstacle {
     return @tell(edit tx, name, prose.bell_refusal(obstacle))
   }
 
-  @tell_all(edit tx, witnesses, "{name} rings the bell.")
   if @fairground.is_fair_on() { @tell_all(edit tx, others, prose.distant_ring(home)) }
-  for line in prose.chime_news(before) { @tell_all(edit tx, witnesses, line) }
-  if merger is some(merged) { @handle_mergers(edit tx, [merged]) }
+  @handle_change(edit tx, witnesses, prose.ring_news(name, before), merger)
   @handle_fair_news(edit tx, @fairground.hear_chime(@world))
+}
+
+// Follows up a player's change to their own village. The witnesses are those who lived there before
+// it, since a merge brings in others who didn't see it.
+fn Game.handle_change(edit self, edit tx: Tx, witnesses: [Text], news: [Text], merger: Merger?) {
+  for line in news { @tell_all(edit tx, witnesses, line) }
+  if merger is some(merged) { @handle_mergers(edit tx, [merged]) }
 }
 
 fn Game.wish(edit self, edit tx: Tx, name: Str, message: Str) {
@@ -369,9 +374,8 @@ fn Game.handle_mergers(edit self, edit tx: Tx, mergers: [Merger]) {
   @mayor.start_waiting()
   for merger in mergers {
     residents = @world.residents(merger.into)
-    others = @outboxes.keys().filter(name => @world.home_of(name) != merger.into)
     @tell_all(edit tx, residents, prose.reunion(merger, residents))
-    @tell_all(edit tx, others, prose.distant_reunion(merger))
+    @tell_all(edit tx, @players_outside(merger.into), prose.distant_reunion(merger))
   }
 
   if not @world.is_whole() { return }

@@ -1,6 +1,6 @@
 // What players read. Each text leaves out its last line ending.
 import ./fair { Fair, FairNews, Level, Win }
-import ./lore { Consequence, Question }
+import ./lore { Action, Consequence, Question }
 import ./village { BellObstacle, Obstacle, Village }
 import ./world { Division, Merger, Title, World }
 
@@ -202,6 +202,15 @@ pub fn refusal(obstacle: Obstacle) -> Text {
 pub table bell_refusal(obstacle: BellObstacle) -> Str {
   :out_of_reach    => "The bell is in the square. Try: go square"
   :nothing_pending => "No need: nothing is on its way."
+}
+
+// Returns what a player has done to a village, and what that has set off.
+pub fn action_news(name: Str, action: Action, before: Village, after: Village) -> List<Text> {
+  ["{name} {action.deed}."] + omens(before, after)
+}
+
+pub fn ring_news(name: Str, before: Village) -> List<Text> {
+  ["{name} rings the bell."] + chime_news(before)
 }
 
 // Returns what the next chime brings to a village, and what that sets off.
