@@ -1,5 +1,7 @@
 // The state that all connections share: it runs each command, and decides who is told what. A
 // change runs on a draft, so if it fails or panics, the game stays as it was.
+part game/promises
+
 import random { Rng }
 import shared_state { SharedState, Table, Tx, Visitor }
 import ./command { Command }
@@ -55,92 +57,17 @@ pub fn Game.leave(edit self, edit tx: Tx, name: Str) {
   @tell_everyone(edit tx, "{name} leaves {prose.town_in(@world, home)}.")
 }
 
-// Whether a fair of the server's level has just been opened, and played out from just the world
-// that the players find. The village is divided, so it isn't won yet.
-spec fn has_opened(before: Game, after: Game) -> Bool {
-  after.fairground.fair is some(fair)
-    and fair.age == 0
-    and fair.requests.size == before.fairground.level
-    and (every _, village in before.world.versions { opening.are_new_to(fair.requests, village) })
-    and opening.is_rehearsed(fair, after.world)
-    and after.world.versions.size > 1
-    and after.fairground.level == before.fairground.level
-    and identical(after.fairground.record, before.fairground.record)
-}
-
 pub fn Game.run(edit self, edit tx: Tx, name: Str, order: Command) {
   require @world.players.has(name)
-  spec was = old @world
-  spec own = was.home_of(name)
-
-  // No command touches another version or its players, or moves anyone but the one who gives it.
-  claim every title, village in was.versions {
-    title == own or @world.versions.get(title) == village
-  }
-
-  claim same_names(was.players, @world.players)
-  claim every other, player in was.players { player.home == own or @world.players[other] == player }
-  claim every other, player in was.players {
-    other == name or @world.players[other].place == player.place
-  }
-
-  // Only an action, a ring, a toss or the opening of a fair changes a village, and one that nothing
-  // stops is done.
-  spec is_fair_on = (old @fairground).fair is not none
-  spec is_heard = was.players[name].place == :square and not is_fair_on
-  spec is_tossed = order is :toss and is_heard and not was.is_at_limit()
-  spec is_opened = order is :fair and is_heard and was.is_whole()
-  spec is_rung =
-    order is :ring and was.village_of(name).bell_obstacle(was.players[name].place) is none
-  claim is_tossed
-    or is_opened
-    or is_rung
-    or order is :act(_)
-    or identical(@world.versions, was.versions)
-  claim if is_tossed { World.toss returned _ }
-  claim if order is :act(action) {
-    @world.village_of(name)
-      == if was.village_of(name).obstacle(action, was.players[name].place) is none {
-        was.village_of(name).after(action.makes)
-      } else {
-        was.village_of(name)
-      }
-  }
-
-  claim if is_opened { has_opened(old self, self) }
-
-  // A ring brings just one chime and never a toss, and one that's refused changes nothing.
-  claim if is_rung {
-    @world.village_of(name) == was.village_of(name).after_chime()
-  }
-
+  claim leaves_others_alone(old @world, @world, name)
+  claim changes_village_as_ordered(old self, self, name, order)
+  claim if brings_toss(old self, name, order) { World.toss returned _ }
   claim if order is :ring {
-    World.toss never called and same_places(was.players, @world.players)
+    rings_once_or_not_at_all(old self, self, name) and World.toss never called
   }
 
-  claim if order is :ring and not is_rung { identical(@world, was) }
-
-  // A fair is judged after each action, and counts each ring as a chime. No other command ends one
-  // or touches the record.
-  claim if order is :act(_) {
-    is_judged(old @fairground, @fairground, @world, 0)
-  } else if is_rung {
-    is_judged(old @fairground, @fairground, @world, 1)
-  } else {
-    is_opened or identical(@fairground, old @fairground)
-  }
-
-  // The mayor's wait starts again at a toss, a merge, or a fair's opening or end. No other command
-  // affects it.
-  claim @mayor.chimes_waited
-    == if is_tossed
-        or is_opened
-        or (is_fair_on and @fairground.fair is none)
-        or @world.versions.size < was.versions.size {
-          0
-        } else {
-          old @mayor.chimes_waited
-        }
+  claim keeps_fair_in_step(old self, self, name, order)
+  claim @mayor.chimes_waited == wait_after_command(old self, self, name, order)
 
   match order {
     :help => @tell(edit tx, name, prose.help)
@@ -305,14 +232,9 @@ fn Game.handle_fair_news(edit self, edit tx: Tx, news: FairNews?) {
   if not @fairground.is_fair_on() { @mayor.start_waiting() }
 }
 
-spec fn is_one_chime_on(before: World, after: World) -> Bool {
-  every _, village in before.versions { includes(after.versions, village.after_chime()) }
-}
-
 pub fn Game.chime(edit self, edit tx: Tx) {
   spec was = old @world
-  spec is_fair_on = (old @fairground).fair is not none
-  spec is_due = not is_fair_on and mayor.is_toss_due(old @mayor, was)
+  spec is_due = is_wait_ending(old self)
   claim same_names(was.players, @world.players) and same_places(was.players, @world.players)
 
   // Time moves on by one chime in every version, even if nobody is playing or a toss follows.
@@ -329,22 +251,13 @@ pub fn Game.chime(edit self, edit tx: Tx) {
   // The mayor tosses exactly when the wait is over, unless this chime brings a merge or a fair is
   // on.
   claim if is_due {
-    @world.versions.size < was.versions.size or World.toss returned _
+    has_merged(old self, self) or World.toss returned _
   } else {
     World.toss never called
   }
 
   claim before Game.toss(game, _, _) { game.world.versions.size == was.versions.size }
-  claim @mayor.chimes_waited
-    == if is_due or @world.versions.size < was.versions.size {
-      0
-    } else if is_fair_on {
-      if @fairground.fair is none { 0 } else { old @mayor.chimes_waited }
-    } else if mayor.is_idle(was) {
-      0
-    } else {
-      old @mayor.chimes_waited + 1
-    }
+  claim @mayor.chimes_waited == wait_after_chime(old self, self)
 
   for title in @world.versions.keys() {
     residents = @world.residents(title)
