@@ -19,12 +19,7 @@ pub type Command =
   | who
   | quit
 
-pub table Mistake | advice: Str {
-  unprintable     | "Please use plain text."
-  unknown         | "Nobody here knows how to do that. Try: look, or help"
-  no_message      | "Put your message after that word."
-  no_place        | "You can go to the square, mill, meadow, garden, orchard or bakery."
-}
+pub type Mistake = unprintable | unknown | no_message | no_place
 
 table is_direction_control(char: Char) -> Bool {
   '\u{61c}' or '\u{200e}' or '\u{200f}' => true

@@ -11,7 +11,7 @@ import ./mayor { Mayor, Toss }
 import ./opening
 import ./outbox { Outbox, Output }
 import ./prose
-import ./world { Merger, Player, Title, VersionLimit, World, includes, same_names, same_places }
+import ./world { Merger, Title, VersionLimit, World, includes, same_names, same_places }
 
 pub shared port Shared = SharedState<Game>
 
@@ -37,14 +37,14 @@ pub fn Game.join(edit self, edit tx: Tx, name: Str) -> Bool {
 
   if not @world.join(name) { return false }
   @outboxes.put(name, Outbox())
-  @tell(edit tx, name, "Welcome, {name}. Type help to see what you can do.")
+  @tell(edit tx, name, prose.welcome(name))
   @tell(edit tx, name, prose.surroundings(@world, name))
   if @fairground.fair is some(fair) {
     @tell(edit tx, name, prose.notice(fair, @world.village_of(name)))
   }
 
   others = @outboxes.keys().filter(other => other != name)
-  @tell_all(edit tx, others, "{name} arrives in {prose.town_in(@world, @world.home_of(name))}.")
+  @tell_all(edit tx, others, prose.arrives(@world, name))
   true
 }
 
@@ -54,7 +54,7 @@ pub fn Game.leave(edit self, edit tx: Tx, name: Str) {
   home = @world.home_of(name)
   @world.leave(name)
   @outboxes.remove(name)
-  @tell_everyone(edit tx, "{name} leaves {prose.town_in(@world, home)}.")
+  @tell_everyone(edit tx, prose.leaves(@world, name, home))
 }
 
 pub fn Game.run(edit self, edit tx: Tx, name: Str, order: Command) {
@@ -86,7 +86,7 @@ pub fn Game.run(edit self, edit tx: Tx, name: Str, order: Command) {
     :toss => @ask_for_toss(edit tx, name)
     :fair => @ask_for_fair(edit tx, name)
     :record => @tell(edit tx, name, prose.record(@fairground.record))
-    :say(message) => @tell_all(edit tx, @neighbors(name), "{name} says: {message}")
+    :say(message) => @tell_all(edit tx, @neighbors(name), prose.speech(name, message))
     :wish(message) => @wish(edit tx, name, message)
     :who => @tell(edit tx, name, prose.census(@world))
     :quit => {
@@ -135,28 +135,15 @@ fn Game.handle_change(edit self, edit tx: Tx, witnesses: [Text], news: [Text], m
 }
 
 fn Game.wish(edit self, edit tx: Tx, name: Str, message: Str) {
-  Player { home, place } = @world.players[name]
-  if place != :square {
-    return @tell(edit tx, name, "The well is in the square. Try: go square")
-  }
-
-  line = "{name} calls through the well from {prose.town_in(@world, home)}: {message}"
-  @tell_everyone(edit tx, line)
+  if @world.players[name].place != :square { return @tell(edit tx, name, prose.well_is_elsewhere) }
+  @tell_everyone(edit tx, prose.wish(@world, name, message))
 }
 
 fn Game.ask_for_toss(edit self, edit tx: Tx, name: Str) {
   if @world.players[name].place != :square { return @tell(edit tx, name, prose.mayor_is_elsewhere) }
-
-  if @fairground.is_fair_on() {
-    return @tell(edit tx, name, "The mayor is busy with the fair.")
-  }
-
+  if @fairground.is_fair_on() { return @tell(edit tx, name, prose.mayor_is_busy) }
   @toss(edit tx, @world.home_of(name)) catch _ {
-    @tell(
-      edit tx,
-      name,
-      "{@world.max_versions} versions are enough. The mayor won't toss until some villages merge.",
-    )
+    @tell(edit tx, name, prose.tosses_are_paused(@world))
   }
 }
 
@@ -198,7 +185,7 @@ fn Game.ask_for_fair(edit self, edit tx: Tx, name: Str) {
   } else if @world.players[name].place != :square {
     @tell(edit tx, name, prose.mayor_is_elsewhere)
   } else if not @world.is_whole() {
-    @tell(edit tx, name, "The village must be whole first. Try: differences")
+    @tell(edit tx, name, prose.fair_needs_whole_village)
   } else {
     @open_fair(edit tx, name)
   }
@@ -212,7 +199,7 @@ fn Game.open_fair(edit self, edit tx: Tx, name: Str) {
 
   plan = opening.plan(edit @luck, @world, @fairground.level)
   @fairground.open(plan.fair)
-  @tell_everyone(edit tx, "*** {name} opens fair {plan.fair.level}.")
+  @tell_everyone(edit tx, prose.fair_opening(name, plan.fair))
   @tell_everyone(edit tx, prose.notice(plan.fair, @world.village_of(name)))
   for at, toss in plan.tosses {
     invariant at == 0

@@ -1,6 +1,7 @@
 // What a player has yet to be sent. Nobody else waits for a player who reads slowly.
 import shared_state { Queue, Visitor }
 import tasks
+import ./prose
 
 // A player who falls further behind than this is disconnected. It holds a whole burst of the
 // longest lines from every player, since they may all be obeyed before any is sent.
@@ -31,7 +32,7 @@ pub fn Outbox.add(edit self, text: Frozen<Text>) {
   if @is_closed { return }
   @size += text.value.size + 1
   @is_closed = @size > max_size
-  @texts.push_back(if @is_closed { Frozen.of("You fell too far behind.") } else { text })
+  @texts.push_back(if @is_closed { Frozen.of(prose.too_far_behind) } else { text })
 }
 
 pub fn Outbox.close(edit self) { @is_closed = true }

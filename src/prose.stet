@@ -1,21 +1,49 @@
-// What players read. Each text leaves out its last line ending.
+// All that players read. Only the phrases for each place, fact, action and question are elsewhere,
+// as columns of the tables in lore.stet. Each text leaves out its last line ending.
+import ./command { Mistake }
 import ./fair { Fair, FairNews, Level, Win }
-import ./lore { Action, Consequence, Question }
+import ./lore { Action, Consequence, Place, Question }
 import ./village { BellObstacle, Obstacle, Village }
 import ./world { Division, Merger, Title, World }
+
+// ## Coming and going
+
+const name_prompt = "What's your name?"
 
 pub const greeting = """
   HEADS TOWN, TAILS TOWN
   Whenever the mayor tosses a coin, the village divides and both outcomes carry on.
   Make the versions match, and they become one again.
-  What's your name?
+  {name_prompt}
   """
 
+pub const bad_name = "A name is 1 to {command.max_name_size} letters. {name_prompt}"
+pub const name_is_taken = "That name is taken. {name_prompt}"
+
+pub fn welcome(name: Str) -> Text { "Welcome, {name}. Type help to see what you can do." }
+
+pub fn arrives(world: World, name: Str) -> Text {
+  "{name} arrives in {town_in(world, world.home_of(name))}."
+}
+
+pub fn leaves(world: World, name: Str, home: Title) -> Text {
+  "{name} leaves {town_in(world, home)}."
+}
+
+// Each of these is the last line of a connection.
 pub const goodbye = "Goodbye."
+pub const village_is_full = "The village is full. Try again later."
+pub const server_is_closing = "The server is closing. Goodbye."
+pub const line_is_too_long = "That line is too long. Goodbye."
+pub const too_far_behind = "You fell too far behind."
+
+// ## Help and advice
+
+const place_names = one_of(Place.all.map(place => place.name))
 
 pub const help = """
   look           see what's around you, and what you can do there
-  go PLACE       walk to the square, mill, meadow, garden, orchard or bakery
+  go PLACE       walk to the {place_names}
   differences    list what keeps your village apart from each of the others (or: diff)
   say MESSAGE    speak to your own village
   wish MESSAGE   in the square, speak down the well to every version
@@ -27,6 +55,27 @@ pub const help = """
   almanac        read what leads to what
   quit           leave the game
   """
+
+const where_to_go = "You can go to the {place_names}."
+
+pub table advice(mistake: Mistake) -> Str {
+  :unprintable => "Please use plain text."
+  :unknown     => "Nobody here knows how to do that. Try: look, or help"
+  :no_message  => "Put your message after that word."
+  :no_place    => where_to_go
+}
+
+// ## Talking
+
+pub fn speech(name: Str, message: Str) -> Text { "{name} says: {message}" }
+
+pub fn wish(world: World, name: Str, message: Str) -> Text {
+  "{name} calls through the well from {town_in(world, world.home_of(name))}: {message}"
+}
+
+pub const well_is_elsewhere = "The well is in the square. Try: go square"
+
+// ## Looking and comparing
 
 pub fn town(title: Title) -> Text {
   name = match title.side {
@@ -124,6 +173,15 @@ fn due(village: Village, consequence: Consequence) -> Text {
   if countdown == 0 { "not pending" } else { "in {chimes(countdown)}" }
 }
 
+// ## Tosses and merges
+
+pub const mayor_is_elsewhere = "The mayor is in the square. Try: go square"
+pub const mayor_is_busy = "The mayor is busy with the fair."
+
+pub fn tosses_are_paused(world: World) -> Text {
+  "{world.max_versions} versions are enough. The mayor won't toss until some villages merge."
+}
+
 // Tells of a toss in `before`, for a player who lands in `home`.
 pub fn toss_news(before: Village, question: Question, home: Title) -> Text {
   (call, fact) = match home.side {
@@ -145,10 +203,6 @@ pub fn distant_toss(title: Title, division: Division) -> Text {
   "A coin rings down the well: {town(title)} divides into {town(division.heads)} and {town(division.tails)}."
 }
 
-pub fn distant_ring(title: Title) -> Text {
-  "A bell rings down the well from {town(title)}, and uses one of the fair's chimes."
-}
-
 pub fn reunion(merger: Merger, residents: [Text]) -> Text {
   "*** {town(merger.gone)} and {town(merger.into)} match, and become one. Here now: {residents.join(", ")}."
 }
@@ -161,7 +215,11 @@ pub const whole_again = "*** The village is whole again! The mayor looks thought
 
 pub const challenge = "For a challenge, try: fair"
 
-pub const mayor_is_elsewhere = "The mayor is in the square. Try: go square"
+// ## Fairs
+
+pub const fair_needs_whole_village = "The village must be whole first. Try: differences"
+
+pub fn fair_opening(name: Str, fair: Fair) -> Text { "*** {name} opens fair {fair.level}." }
 
 // Lists a fair's requests, and whether each is true in the reader's village.
 pub fn notice(fair: Fair, village: Village) -> Text {
@@ -191,6 +249,8 @@ pub fn record(wins: Map<Level, Win>) -> Text {
     .join("\n")
 }
 
+// ## Actions, rings and consequences
+
 pub fn refusal(obstacle: Obstacle) -> Text {
   match obstacle {
     :already_so(fact) => "No need: {fact.text}."
@@ -211,6 +271,10 @@ pub fn action_news(name: Str, action: Action, before: Village, after: Village) -
 
 pub fn ring_news(name: Str, before: Village) -> List<Text> {
   ["{name} rings the bell."] + chime_news(before)
+}
+
+pub fn distant_ring(title: Title) -> Text {
+  "A bell rings down the well from {town(title)}, and uses one of the fair's chimes."
 }
 
 // Returns what the next chime brings to a village, and what that sets off.
@@ -244,8 +308,6 @@ pub fn almanac() -> Text {
 fn forecast(village: Village, consequence: Consequence) -> Text {
   "{promise(consequence)} in {chimes(village.countdown(consequence))}"
 }
-
-fn chimes(count: Int) -> Text { count.with_noun("chime", "chimes") }
 
 table omen(consequence: Consequence) -> Str {
   :flood          => "Water races down the ditch"
@@ -293,6 +355,16 @@ table arrival(consequence: Consequence) -> Str {
   :pigeons_flee   => "The pigeons flee to the garden."
   :pigeons_return => "The pigeons settle back on the roof."
   :pigeons_feast  => "The pecked cabbages wilt."
+}
+
+// ## Grammar
+
+fn chimes(count: Int) -> Text { count.with_noun("chime", "chimes") }
+
+// Lists two or more choices, as in "a, b or c".
+fn one_of(choices: [Str]) -> Text {
+  last = choices.size - 1
+  "{choices[..last].join(", ")} or {choices[last]}"
 }
 
 fn capitalized(words: Str) -> Text { words[..1].upper_ascii() + words[1..] }

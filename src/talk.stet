@@ -71,7 +71,7 @@ fn take_seat(edit connection: listener.Connection, turns: Turns) -> Seat? {
   loop {
     connection.mark_idle()
     name = command.parse_name(connection.read_line(max_line_size)) else {
-      connection.send("A name is 1 to {command.max_name_size} letters. What's your name?\n")
+      connection.send("{prose.bad_name}\n")
       continue
     }
 
@@ -86,13 +86,16 @@ fn take_seat(edit connection: listener.Connection, turns: Turns) -> Seat? {
       return Seat { name }
     }
 
-    connection.send("That name is taken. What's your name?\n")
+    connection.send("{prose.name_is_taken}\n")
   }
 }
 
 fn obey(name: Str, line: [u8]) {
   order = command.parse(line) catch mistake {
-    return shared_state.change(Shared, (state, tx) => state.tell(edit tx, name, mistake.advice))
+    return shared_state.change(
+      Shared,
+      (state, tx) => state.tell(edit tx, name, prose.advice(mistake)),
+    )
   }
 
   shared_state.change(Shared, (state, tx) => state.run(edit tx, name, order))
@@ -100,10 +103,12 @@ fn obey(name: Str, line: [u8]) {
 
 // The listener calls this whenever a connection ends, unless handle_connection returned normally.
 pub fn send_goodbye(socket: net.Conn, reason: listener.EndReason) {
-  match reason {
-    :full => _ = Net.write(socket, "The village is full. Try again later.\n")
-    :draining => _ = Net.write(socket, "The server is closing. Goodbye.\n")
-    :too_long => _ = Net.write(socket, "That line is too long. Goodbye.\n")
-    :idle | :stopped(_) | :closed | :aborted => {}
+  farewell = match reason {
+    :full => prose.village_is_full
+    :draining => prose.server_is_closing
+    :too_long => prose.line_is_too_long
+    :idle | :stopped(_) | :closed | :aborted => return
   }
+
+  _ = Net.write(socket, "{farewell}\n")
 }
