@@ -148,10 +148,10 @@ fn Game.ask_for_toss(edit self, edit tx: Tx, name: Str) {
 }
 
 fn Game.toss(edit self, edit tx: Tx, title: Title) {
-  // The question is one whose answers differ in the version that it divides.
+  // mayor.toss claims this only of the version that it's given. Claiming it here too says that the
+  // game gives it the right one.
   claim before World.toss(world, divided, question, _) {
-    divided == title
-      and world.versions[title].after(question.heads) != world.versions[title].after(question.tails)
+    divided == title and mayor.divides(question, world.versions[title])
   }
 
   @carry_out(edit tx, mayor.toss(edit @luck, @world, title))

@@ -48,11 +48,15 @@ pub fn pick_version(edit luck: Rng, world: World) -> Title {
   )
 }
 
-// Returns a question whose two answers would leave this village in different states. It's more
-// fun if each of them changes something, so those questions come first.
+// Whether a question's two answers would leave this village in different states.
+pub spec fn divides(question: Question, village: Village) -> Bool {
+  village.after(question.heads) != village.after(question.tails)
+}
+
+// It's more fun if each answer changes something, so those questions come first.
 pub fn pick_question(edit luck: Rng, village: Village) -> Question {
   claim never panics
-  claim village.after(result.heads) != village.after(result.tails)
+  claim divides(result, village)
 
   prove village.after(:sluice_open).state_of(:sluice)
     != village.after(:sluice_shut).state_of(:sluice)
@@ -82,10 +86,9 @@ pub data Toss {
 
 // Works out a toss in this version. It isn't yet part of the game, and nobody has been told.
 pub fn toss(edit luck: Rng, before: World, title: Title) -> Toss {
-  // The question is one whose answers differ in the version that it divides.
+  // This covers a fair's tosses too, which don't go through Game.toss.
   claim before World.toss(world, divided, question, _) {
-    divided == title
-      and world.versions[title].after(question.heads) != world.versions[title].after(question.tails)
+    divided == title and divides(question, world.versions[title])
   }
 
   claim fails == before.is_at_limit()

@@ -113,49 +113,53 @@ pub fn World.walk(edit self, name: Str, place: Place) {
 // A version has come to match another, and its players have moved there.
 pub data Merger { gone: Title, into: Title }
 
+// Whether this player and their neighbors now find `village`, even after a merge. No other version
+// changes and none is added, and nobody else is touched, added or lost.
+spec fn changes_only_own(before: World, after: World, name: Str, village: Village) -> Bool {
+  own = before.home_of(name)
+  (every title: Title {
+    title == own or after.versions.get(title) == before.versions.get(title)
+  })
+    and same_names(before.players, after.players)
+    and every other, player in before.players {
+      if player.home == own {
+        after.village_of(other) == village
+      } else {
+        after.players[other] == player
+      }
+    }
+}
+
+// Whether this player's version is gone exactly when a merger is reported, and that says where its
+// players went.
+spec fn is_truly_reported(before: World, after: World, name: Str, report: Merger?) -> Bool {
+  own = before.home_of(name)
+  if report is some(merger) {
+    merger == Merger { gone: own, into: after.home_of(name) }
+      and not after.versions.has(own)
+      and after.versions.size == before.versions.size - 1
+  } else {
+    after.home_of(name) == own and after.versions.size == before.versions.size
+  }
+}
+
 // The player ends up wherever the thing does, as when they carry the ladder.
 pub fn World.act(edit self, name: Str, action: Action) -> Merger? fails Obstacle {
   require @players.has(name)
-  spec own = old @home_of(name)
   spec was = old @village_of(name)
   claim fails == (was.obstacle(action, (old @players)[name].place) is not none)
   claim if fails { identical(self, old self) }
-
-  // No other version changes, and none is added.
-  claim every title: Title {
-    title == own or @versions.get(title) == (old @versions).get(title)
-  }
-
-  // The player's neighbors find just this change, even after a merge, and nobody else is touched.
-  claim same_names(old @players, @players)
   claim if succeeds {
-    every other, player in old @players {
-      if player.home == own {
-        @village_of(other) == was.after(action.makes)
-      } else {
-        @players[other] == player
-      }
-    }
+    changes_only_own(old self, self, name, was.after(action.makes))
   }
+
+  claim if succeeds { is_truly_reported(old self, self, name, result) }
 
   // Only the player who acts is anywhere new.
   claim if succeeds {
     every other, player in old @players {
       @players[other].place == if other == name { action.makes.place } else { player.place }
     }
-  }
-
-  // The version is gone exactly when a merger is reported, and that says where its players went.
-  claim if succeeds {
-    if result is some(merger) {
-      merger == Merger { gone: own, into: @home_of(name) } and not @versions.has(own)
-    } else {
-      @home_of(name) == own
-    }
-  }
-
-  claim if succeeds {
-    @versions.size == (old @versions).size - if result is none { 0 } else { 1 }
   }
 
   Player { home, place } = @players[name]
@@ -168,43 +172,15 @@ pub fn World.act(edit self, name: Str, action: Action) -> Merger? fails Obstacle
 // Brings a chime to this player's version alone, since what a player does changes no other.
 pub fn World.ring(edit self, name: Str) -> Merger? fails BellObstacle {
   require @players.has(name)
-  spec own = old @home_of(name)
   spec was = old @village_of(name)
   claim fails == (was.bell_obstacle((old @players)[name].place) is not none)
   claim if fails { identical(self, old self) }
+  claim if succeeds { changes_only_own(old self, self, name, was.after_chime()) }
+  claim if succeeds { is_truly_reported(old self, self, name, result) }
 
-  // No other version changes, and none is added.
-  claim every title: Title {
-    title == own or @versions.get(title) == (old @versions).get(title)
-  }
-
-  // The player's neighbors are one chime on, even after a merge, and nobody else is touched.
-  claim same_names(old @players, @players) and same_places(old @players, @players)
-  claim if succeeds {
-    every other, player in old @players {
-      if player.home == own {
-        @village_of(other) == was.after_chime()
-      } else {
-        @players[other] == player
-      }
-    }
-  }
-
-  // No consequence is skipped, and none comes out of turn.
+  // Nobody is moved. No consequence is skipped, and none comes out of turn.
+  claim same_places(old @players, @players)
   claim if succeeds { comes_in_turn(was, @village_of(name)) }
-
-  // The version is gone exactly when a merger is reported, and that says where its players went.
-  claim if succeeds {
-    if result is some(merger) {
-      merger == Merger { gone: own, into: @home_of(name) } and not @versions.has(own)
-    } else {
-      @home_of(name) == own
-    }
-  }
-
-  claim if succeeds {
-    @versions.size == (old @versions).size - if result is none { 0 } else { 1 }
-  }
 
   Player { home, place } = @players[name]
   before = @versions[home]
