@@ -48,6 +48,9 @@ pub fn parse_name(line: [u8]) -> Text? {
   name[..1].upper_ascii() + name[1..].lower_ascii()
 }
 
+// A client can leave at the name prompt, so this word is never a name, whatever its capitals.
+pub fn is_quit(name: Str) -> Bool { name.equals_no_case_ascii("quit") }
+
 pub fn parse(line: [u8]) -> Command fails Mistake {
   text = text_of(line) else fail Mistake.unprintable
 

@@ -5,6 +5,8 @@ test "a name is 1 to 16 letters" {
   expect parse_name(each("", " ", "ann b", "ann:", "é", "abcdefghijklmnopq")) is none
 }
 
+expect is_quit("quit") and is_quit("Quit") and is_quit("qUIT") and not is_quit("Quito")
+
 expect parse("  SAY  Hello,  Bob ") == :say("Hello,  Bob")
 expect parse("wish The sluice is open") == :wish("The sluice is open")
 expect parse("say ") fails :no_message

@@ -11,10 +11,12 @@ import ./pace { Turns }
 import ./prose
 
 const max_line_size = 512
-const max_players = 256
+
+// A client counts from when it connects, even before it gives a name.
+const max_connections = 256
 
 pub const options: listener.Options = listener.Options {
-  max_connections: max_players,
+  max_connections,
   files_per_connection: 0,
   memory_per_connection: 1 << 20,
   shutdown_timeout: 4s,
@@ -75,7 +77,7 @@ fn take_seat(edit connection: listener.Connection, turns: Turns) -> Seat? {
       continue
     }
 
-    if name == "Quit" { return none }
+    if command.is_quit(name) { return none }
 
     // Everyone hears of an arrival, so it takes a turn.
     while turns.try_take() is :wait(delay) {

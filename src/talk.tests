@@ -5,7 +5,7 @@ test "an outbox has room for a burst from every player" with Shared = game.new(1
   name = "a".repeat(command.max_name_size)
   expect shared_state.change(Shared, (state, tx) => state.join(edit tx, name))
   obey(name, "toss")
-  for _ in 0..max_players * pace.limit.burst { obey(name, "wish ".pad_end(max_line_size, 'w')) }
+  for _ in 0..max_connections * pace.limit.burst { obey(name, "wish ".pad_end(max_line_size, 'w')) }
 
   var wishes = 0
   while has_output(name) {
@@ -14,5 +14,5 @@ test "an outbox has room for a burst from every player" with Shared = game.new(1
     wishes += output.text.count("calls through the well")
   }
 
-  expect wishes == max_players * pace.limit.burst
+  expect wishes == max_connections * pace.limit.burst
 }

@@ -97,6 +97,11 @@ pub fn Village.after(self, fact: Fact) -> Village {
   }
 
   claim every it: Consequence { counts_from(result, it, @countdown(it)) }
+
+  // These three are the things that rival consequences pull both ways, so changing one directly can
+  // leave both rivals pending: flood the meadow while the sluice is shut and a flood is due, and
+  // its draining is set off too. No action or toss changes one, or World's claims couldn't be
+  // proved.
   claim if is_consistent(self) and fact.thing is not (:meadow | :ducks | :pigeons) {
     is_consistent(result)
   }
