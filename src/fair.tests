@@ -1,15 +1,4 @@
-import ./lore { Action }
-
-fn world_of(names: [Str]) -> World {
-  var world = World(4)
-  for name in names { expect world.join(name) }
-  world
-}
-
-fn work(edit world: World, action: Action) {
-  world.walk("Ann", world.village_of("Ann").state_of(action.makes.thing).place)
-  _ = world.act("Ann", action)
-}
+import ./fixtures { walk_and_act, world_of }
 
 fn fairground_asking(requests: List<Fact>) -> Fairground {
   var fairground = Fairground()
@@ -38,7 +27,7 @@ test "a fair lasts 30 chimes and 15 for each level, with reminders at 30, 15 and
 test "an action wins a fair only if it leaves every request true" {
   var world = world_of(["Ann"]), fairground = fairground_asking([:sluice_shut, :ladder_at_bakery])
   expect fairground.hear_action(world) is none
-  work(edit world, :ladder_to_bakery)
+  walk_and_act(edit world, "Ann", :ladder_to_bakery)
   expect fairground.hear_action(world) is some(:won(Fair { level: 1, age: 0, .. }))
   expect fairground.level == 2 and not fairground.is_fair_on()
   expect fairground.hear_action(world) is none
@@ -59,7 +48,7 @@ test "a fair is won when the village comes to rest, up to its last chime, with n
   for chime in 1..ending {
     _ = world.chime()
     expect fairground.hear_chime(world) is none | some(:reminder(_))
-    if chime == flood - 3 { work(edit world, :open_sluice) }
+    if chime == flood - 3 { walk_and_act(edit world, "Ann", :open_sluice) }
   }
 
   _ = world.chime()

@@ -1,6 +1,7 @@
 // Plays generated games, and checks what each player is told against what happened to them.
+import ./fixtures { place_for }
 import ./lore { Consequence, Fact, Place, Question }
-import ./routes { Atlas, Route }
+import ./routes { RouteFinder, Route }
 import ./solo
 import ./village { Village }
 
@@ -30,7 +31,7 @@ fn Game.play(edit self, step: Step) {
     }
     :work(who, action) => {
       if not @world.players.has(who.text) { return }
-      (who, @world.village_of(who.text).state_of(action.makes.thing).place, Command.act(action))
+      (who, place_for(@world, who.text, action), Command.act(action))
     }
     :ring(who) => (who, Place.square, Command.ring)
     :toss(who) => (who, Place.square, Command.toss)
@@ -329,7 +330,7 @@ fn Game.set_up(edit self, step: Step) {
 // Has Ann play alone until the village is whole, with one action a chime at most. She waits for all
 // the versions to be still, and then copies one. Returns how often the mayor tossed meanwhile.
 fn Game.win_alone(edit self) -> Int {
-  atlas = Atlas()
+  finder = RouteFinder()
   var route = Route(), tosses = 0
   for _ in 0..48 * (@world.versions.size + 1) {
     if @world.is_whole() { return tosses }
@@ -337,7 +338,7 @@ fn Game.win_alone(edit self) -> Int {
       own = @world.village_of("Ann")
       target =
         @world.versions.values().first_where(village => village != own) else panic("it's divided")
-      route = atlas.routes_from(own)[target].reversed()
+      route = finder.routes_from(own)[target].reversed()
     }
 
     if route.pop() is some(:work(action)) { @play(:work(:ann, action)) }

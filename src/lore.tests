@@ -1,6 +1,6 @@
 // The proofs say that a village follows the tables in lore.stet, whatever they hold. These tests
 // say what they have to hold, so they're written out by hand, and not worked out from the tables.
-import ./village { Village }
+import ./fixtures { village_with }
 
 // Gives each consequence's causes, its effect, and the chimes between them.
 table story(consequence: Consequence) -> (List<Fact>, Fact, Int) {
@@ -21,12 +21,6 @@ table story(consequence: Consequence) -> (List<Fact>, Fact, Int) {
 
 fn other_states(fact: Fact) -> List<Fact> {
   Fact.all.filter(other => other.thing == fact.thing and other != fact)
-}
-
-fn village_with(facts: [Fact]) -> Village {
-  var village = Village()
-  for fact in facts { village = village.after(fact) }
-  village
 }
 
 test "each consequence comes on time once its causes hold" {

@@ -1,8 +1,9 @@
+import ./fixtures { village_with }
 import ./lore { Fact }
 
 test "a toss always makes a difference" (facts: List<Fact>, seed: Int) {
-  var village = Village(), luck = random.new(seed)
-  for fact in facts { village = village.after(fact) }
+  village = village_with(facts)
+  var luck = random.new(seed)
   question = pick_question(edit luck, village)
   expect village.after(question.heads) != village.after(question.tails)
 }

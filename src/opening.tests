@@ -1,19 +1,17 @@
+import ./fixtures { every_arrangement, walk_and_act }
 import ./lore { Action, Thing }
 import ./world { VersionLimit }
 
-type Turn = work(Action) | chime
+type Event = work(Action) | chime
 type Crowd = Int where 1 <= it <= 8
 
-// Returns a whole village in which the first of the players has taken these turns.
-fn world_after(turns: [Turn], crowd: Crowd = 1, max_versions: VersionLimit = 16) -> World {
+// Returns a whole village after these events, in which the first of the players does the work.
+fn whole_world_after(events: [Event], crowd: Crowd = 1, max_versions: VersionLimit = 16) -> World {
   var world = World(max_versions)
   for number in 0..crowd { expect world.join("{number}") }
-  for turn in turns {
-    match turn {
-      :work(action) => {
-        world.walk("0", world.village_of("0").state_of(action.makes.thing).place)
-        _ = world.act("0", action) catch _ { continue }
-      }
+  for event in events {
+    match event {
+      :work(action) => walk_and_act(edit world, "0", action) catch _ { continue }
       :chime => _ = world.chime()
     }
   }
@@ -22,13 +20,8 @@ fn world_after(turns: [Turn], crowd: Crowd = 1, max_versions: VersionLimit = 16)
 }
 
 test "a fair asks for a new state of as many things as its level, in order, from any village" {
-  var villages: List<Village> = [Village()], luck = random.new(1)
-  for thing in Thing.all {
-    facts = Fact.all.filter(fact => fact.thing == thing)
-    villages = villages.flat_map(village => facts.map(fact => village.after(fact)))
-  }
-
-  for village in villages {
+  var luck = random.new(1)
+  for village in every_arrangement() {
     requests = pick_requests(edit luck, village, 5)
     expect requests.size == 5 and not requests.any(request => village.has(request))
     things = requests.map(request => request.thing)
@@ -51,13 +44,13 @@ test "a fair may ask for anything that isn't so, but not for ducks in the meadow
 }
 
 test "the mayor tosses once for each level, where someone lives, until the limit is reached" (
-  turns: List<Turn>,
+  events: List<Event>,
   crowd: Crowd,
   limit: VersionLimit,
   level: Level,
   seed: Int,
 ) {
-  var world = world_after(turns, crowd, limit), luck = random.new(seed)
+  var world = whole_world_after(events, crowd, limit), luck = random.new(seed)
   opening = plan(edit luck, world, level)
   for toss in opening.tosses {
     expect toss.before == world and not world.residents(toss.title).is_empty()
@@ -69,17 +62,21 @@ test "the mayor tosses once for each level, where someone lives, until the limit
 }
 
 // So the mayor's check doesn't narrow the choice of fairs, and `plan` is far from giving up.
-test "the first draw can be won, whatever is pending" (turns: List<Turn>, crowd: Crowd, seed: Int) {
+test "the first draw can be won, whatever is pending" (
+  events: List<Event>,
+  crowd: Crowd,
+  seed: Int,
+) {
   var luck = random.new(seed)
   for level in 1..=5 {
-    opening = draw(edit luck, world_after(turns, crowd), level)
+    opening = draw(edit luck, whole_world_after(events, crowd), level)
     expect can_each_player_win(opening.divided, opening.fair)
   }
 }
 
 // There is just time to open the sluice, but not to shut it and then open it again.
 test "a fair that only some of the players could win isn't good enough" {
-  var world = world_after([], crowd: 2)
+  var world = whole_world_after([], crowd: 2)
   _ = world.toss(world.home_of("0"), :milling, Set.of([each("0", "1")]))
   for _ in 0..10 { _ = world.chime() }
   hurried = Fair { level: 1, requests: [:sluice_open], age: 45 - 11 }

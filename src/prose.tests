@@ -1,13 +1,10 @@
+import ./fixtures { heads_town, tails_town, walk_and_act, world_of }
 import ./lore { Action, Fact, Place, Thing }
-
-const heads_town = Title { side: :heads, number: 1 }
-const tails_town = Title { side: :tails, number: 1 }
 
 // Ann has an open sluice. Bob has the ladder in the orchard, and a version where nobody lives has
 // it at the bakery.
 fn three_versions() -> World {
-  var world = World(4)
-  expect world.join("Ann") and world.join("Bob")
+  var world = world_of(["Ann", "Bob"])
   _ = world.toss(heads_town, :milling, Set.of(["Ann"]))
   _ = world.chime()
   _ = world.toss(tails_town, :ladder, Set.of(["Bob"]))
@@ -35,7 +32,7 @@ expect census(three_versions()) == "Heads Town: Ann\nHeads Town 2: Bob\nTails To
 type Change = toss(Question, Bool) | work(Action) | chime
 
 // Ann makes these changes, and leaves a version behind at each toss.
-fn world_after(changes: [Change]) -> World {
+fn three_versions_after(changes: [Change]) -> World {
   var world = three_versions()
   for change in changes {
     match change {
@@ -43,10 +40,7 @@ fn world_after(changes: [Change]) -> World {
         to_heads: Set<Text> = if is_heads { Set.of(["Ann"]) } else { Set() }
         _ = world.toss(world.home_of("Ann"), question, to_heads) catch _ { continue }
       }
-      :work(action) => {
-        world.walk("Ann", world.village_of("Ann").state_of(action.makes.thing).place)
-        _ = world.act("Ann", action) catch _ { continue }
-      }
+      :work(action) => walk_and_act(edit world, "Ann", action) catch _ { continue }
       :chime => _ = world.chime()
     }
   }
@@ -79,7 +73,7 @@ fn plain_list(here: Village, there: Village) -> List<Text> {
 }
 
 test "the differences that players read are true of each other version" (changes: List<Change>) {
-  world = world_after(changes)
+  world = three_versions_after(changes)
   if world.is_whole() { return }
 
   for name, player in world.players {
@@ -100,7 +94,7 @@ test "the differences that players read are true of each other version" (changes
 }
 
 test "a chime's news is just what it changes and what it sets off" (changes: List<Change>) {
-  for _, before in world_after(changes).versions {
+  for _, before in three_versions_after(changes).versions {
     after = before.after_chime()
     var arrivals = List<Text>(), set_off = List<Text>()
     for it in Consequence.all {
@@ -122,7 +116,7 @@ test "a player sees just what's at their place in their own version" (
   changes: List<Change>,
   place: Place,
 ) {
-  var world = world_after(changes)
+  var world = three_versions_after(changes)
   world.walk("Ann", place)
   village = world.village_of("Ann")
   seen = surroundings(world, "Ann")

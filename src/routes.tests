@@ -8,9 +8,9 @@ pub type Turn = work(Action) | wait
 pub type Route = List<Turn>
 
 // For each village at rest, has the villages that one action and a wait lead to, and how.
-pub type Atlas { moves: Map<Village, List<(Village, Route)>> }
+pub type RouteFinder { moves: Map<Village, List<(Village, Route)>> }
 
-pub fn Atlas.new() -> Atlas {
+pub fn RouteFinder.new() -> RouteFinder {
   var moves = Map<Village, List<(Village, Route)>>(), waiting: List<Village> = [Village()]
   while waiting.pop() is some(village) {
     if moves.has(village) { continue }
@@ -19,7 +19,7 @@ pub fn Atlas.new() -> Atlas {
     for (next, _) in moves[village] { waiting.push(next) }
   }
 
-  Atlas { moves }
+  RouteFinder { moves }
 }
 
 fn act_and_wait(village: Village, action: Action) -> (Village, Route) {
@@ -34,7 +34,7 @@ fn act_and_wait(village: Village, action: Action) -> (Village, Route) {
 }
 
 // Returns the quickest route to each village that can be reached.
-pub fn Atlas.routes_from(self, start: Village) -> Map<Village, Route> {
+pub fn RouteFinder.routes_from(self, start: Village) -> Map<Village, Route> {
   var routes = Map<Village, Route>(), waiting = Deque<Village>()
   routes[start] = []
   waiting.push_back(start)

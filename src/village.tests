@@ -1,4 +1,5 @@
-import ./routes { Atlas }
+import ./fixtures { every_arrangement, village_with }
+import ./routes { RouteFinder }
 
 test "each thing begins in a state of its own" {
   thing = each(Thing.all)
@@ -66,17 +67,6 @@ fn Village.at_rest(self) -> Village {
   panic("the village never comes to rest")
 }
 
-// Returns a village for each way that the things can be.
-fn every_arrangement() -> List<Village> {
-  var villages: List<Village> = [Village()]
-  for thing in Thing.all {
-    facts = Fact.all.filter(fact => fact.thing == thing)
-    villages = villages.flat_map(village => facts.map(fact => village.after(fact)))
-  }
-
-  villages
-}
-
 // Returns where a player can take a village by walking to a thing, acting on it and waiting.
 fn Village.one_move_away(self) -> List<Village> {
   Place.all.flat_map(place => @actions_at(place)).map(action => @after(action.makes).at_rest())
@@ -98,8 +88,7 @@ test "a village that's left alone comes to rest, whatever is pending" (
   facts: List<Fact>,
   countdowns: [Countdown; consequence_count],
 ) {
-  var village = Village()
-  for fact in facts { village = village.after(fact) }
+  var village = village_with(facts)
   village.countdowns = countdowns
   expect village.at_rest().pending().is_empty()
 }
@@ -129,9 +118,9 @@ test "one player can match any village at rest before the mayor's next toss" {
   )
   expect resting.size > 100
 
-  atlas = Atlas()
+  finder = RouteFinder()
   for start in resting {
-    routes = atlas.routes_from(start)
+    routes = finder.routes_from(start)
     expect Set.of(routes.keys()) == resting
     expect routes.all((_, route) => 17 + route.size < 48)
   }

@@ -1,10 +1,8 @@
-const heads_town = Title { side: :heads, number: 1 }
-const tails_town = Title { side: :tails, number: 1 }
+import ./fixtures { heads_town, tails_town, world_of }
 
 // Ann is in Heads Town, where the sluice is open, and Bob is in Tails Town, where it's shut.
 fn divided_world(max_versions: VersionLimit = 4) -> World {
-  var world = World(max_versions)
-  expect world.join("Ann") and world.join("Bob")
+  var world = world_of(["Ann", "Bob"], max_versions)
   _ = world.toss(heads_town, :milling, Set.of(["Ann"]))
   world
 }
