@@ -25,7 +25,7 @@ pub fn RouteFinder.new() -> RouteFinder {
 fn act_and_wait(village: Village, action: Action) -> (Village, Route) {
   var later = village.after(action.makes).after_chime(), route: Route = [:work(action)]
   while not later.pending().is_empty() {
-    if route.size > 40 { panic("the village never comes to rest") }
+    if route.size >= 17 { panic("the village isn't at rest after 17 chimes") }
     later = later.after_chime()
     route.push(:wait)
   }

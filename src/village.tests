@@ -55,61 +55,24 @@ test "the order of moves within a chime leaves no trace" {
     == Village().after(:oven_lit).after(:sluice_open)
 }
 
-// Returns the village as it ends up when it's left alone. No chain is longer than 40 chimes.
-fn Village.at_rest(self) -> Village {
-  var later = self
-  for _ in 0..40 {
-    next = later.after_chime()
-    if next == later { return later }
-    later = next
-  }
-
-  panic("the village never comes to rest")
-}
-
-// Returns where a player can take a village by walking to a thing, acting on it and waiting.
-fn Village.one_move_away(self) -> List<Village> {
-  Place.all.flat_map(place => @actions_at(place)).map(action => @after(action.makes).at_rest())
-}
-
-// Returns all that can be reached from a new village by these steps.
-fn reachable(steps: Map<Village, List<Village>>) -> Set<Village> {
-  var seen = Set.of([Village()]), waiting: List<Village> = [Village()]
-  while waiting.pop() is some(village) {
-    for next in steps[village] {
-      if seen.add(next) { waiting.push(next) }
-    }
-  }
-
-  seen
-}
-
-test "a village that's left alone comes to rest, whatever is pending" (
+// comes_to_rest proves this of the villages that a game can reach. This tries any that the type
+// allows, as when rival consequences are both pending.
+test "a village that's left alone is at rest within 17 chimes, whatever is pending" (
   facts: List<Fact>,
   countdowns: [Countdown; consequence_count],
 ) {
   var village = village_with(facts)
-  village.countdowns = countdowns
-  expect village.at_rest().pending().is_empty()
-}
-
-// So a player can match any other version, even if nobody lives there to meet them halfway.
-test "one player can turn any village at rest into any other" {
-  resting = Set.of(every_arrangement().map(village => village.at_rest()))
-  var forward = Map<Village, List<Village>>(), backward = Map<Village, List<Village>>()
-  for village in resting {
-    forward[village] = village.one_move_away()
-    for next in forward[village] { backward.get_or_insert(next, []).push(village) }
+  for at, consequence in Consequence.all {
+    village.countdowns[at] = min(countdowns[at], consequence.delay)
   }
 
-  expect resting.size > 100
-  expect reachable(forward) == resting
-  expect reachable(backward) == resting
+  later = village.after_chimes(17)
+  expect later.pending().is_empty() and later.after_chime() == later
 }
 
 // A toss or a merge starts a wait of 48 chimes, and comes_to_rest proves that every version is
 // still after 17 of them. So a lone player has time for the next merge before the mayor tosses
-// again.
+// again, even if nobody lives in the other version to meet them halfway.
 test "one player can match any village at rest before the mayor's next toss" {
   resting = Set.of(
     every_arrangement()
