@@ -20,6 +20,16 @@ type Step =
   | wish(Person)
   | chime
 
+const all_join: List<Step> = [:come_or_go(:ann), :come_or_go(:bob), :come_or_go(:cy)]
+const part_ann_and_bob: List<Step> = [:come_or_go(:ann), :come_or_go(:bob), :toss(:ann)]
+
+// Returns a new game that has been set up by these steps.
+fn game_after(steps: [Step], seed: Int, max_versions: VersionLimit = 4) -> Game {
+  var game = Game { world: World(max_versions), luck: random.new(seed) }
+  for step in steps { game.set_up(step) }
+  game
+}
+
 // Walks to where the step is done first, so that most steps aren't refused.
 fn Game.play(edit self, step: Step) {
   var tx = Tx.for_test()
@@ -45,6 +55,26 @@ fn Game.play(edit self, step: Step) {
   }
 }
 
+// Plays a step, and drops what players are told, so that none is cut off for falling behind.
+fn Game.set_up(edit self, step: Step) {
+  @play(step)
+  for name in @outboxes.keys() { expect not @take_output(name).is_closed }
+}
+
+// Has this player give a command in the square, and returns just what they're told of it.
+fn Game.type_in(edit self, who: Person, order: Command) -> Text {
+  var tx = Tx.for_test()
+  @run(edit tx, who.text, :go(:square))
+  _ = @take_output(who.text)
+  @run(edit tx, who.text, order)
+  @take_output(who.text).text
+}
+
+// Divides this player's version with a chosen toss, of which nobody is told.
+fn Game.divide(edit self, name: Str, question: Question, to_heads: [Text]) {
+  _ = @world.toss(@world.home_of(name), question, Set.of(to_heads))
+}
+
 fn are_together(world: World, a: Str, b: Str) -> Bool {
   world.players.has(a) and world.players.has(b) and world.home_of(a) == world.home_of(b)
 }
@@ -54,13 +84,26 @@ fn can_ring(world: World, name: Str) -> Bool {
   world.players.has(name) and Consequence.all.any(it => world.village_of(name).countdown(it) > 0)
 }
 
+// Makes a game of these steps, and gives `check` each step with the worlds before and after it, and
+// what each player who was there throughout heard. Ann, Bob and Cy begin in two versions.
+fn check_each_step(steps: [Step], seed: Int, check: fn(Step, World, World, Str, Str)) {
+  var game = game_after([], seed)
+  for step in all_join + [:toss(:ann)] + steps {
+    before = game.world
+    game.play(step)
+    for name in game.world.players.keys() {
+      heard = game.take_output(name).text
+      if before.players.has(name) { check(step, before, game.world, name, heard) }
+    }
+  }
+}
+
 test "players are told of every split and merge, and overhear no other version" (
   steps: List<Step>,
   seed: Int,
 ) {
-  var game = Game { world: World(3), luck: random.new(seed) }
-  opening: List<Step> = [:come_or_go(:ann), :come_or_go(:bob), :toss(:ann)]
-  for step in opening + steps {
+  var game = game_after([], seed, max_versions: 3)
+  for step in part_ann_and_bob + steps {
     before = game.world
     game.play(step)
     after = game.world
@@ -88,21 +131,6 @@ test "players are told of every split and merge, and overhear no other version" 
         }
         :come_or_go(_) | :ring(_) | :toss(_) | :chime => {}
       }
-    }
-  }
-}
-
-// Makes a game of these steps, and gives `check` each step with the worlds before and after it, and
-// what each player who was there throughout heard. Ann, Bob and Cy begin in two versions.
-fn check_each_step(steps: [Step], seed: Int, check: fn(Step, World, World, Str, Str)) {
-  var game = Game { world: World(4), luck: random.new(seed) }
-  opening: List<Step> = [:come_or_go(:ann), :come_or_go(:bob), :come_or_go(:cy), :toss(:ann)]
-  for step in opening + steps {
-    before = game.world
-    game.play(step)
-    for name in game.world.players.keys() {
-      heard = game.take_output(name).text
-      if before.players.has(name) { check(step, before, game.world, name, heard) }
     }
   }
 }
@@ -219,8 +247,7 @@ test "a player who rings until all is still hears and finds just what waiting wo
   steps: List<Step>,
   seed: Int,
 ) {
-  var game = Game { world: World(4), luck: random.new(seed) }
-  for step in steps { game.set_up(step) }
+  var game = game_after(steps, seed)
   if not game.world.players.has("Ann") { game.set_up(:come_or_go(:ann)) }
 
   var waited = game.world.village_of("Ann")
@@ -236,11 +263,9 @@ test "a player who rings until all is still hears and finds just what waiting wo
 }
 
 test "a merge is announced as a reunion just to those who live in it" {
-  var game = Game { world: World(4), luck: random.new(1) }
-  for person in Person.all { game.play(:come_or_go(person)) }
-  _ = game.world.toss(game.world.home_of("Ann"), :milling, Set.of(["Ann"]))
-  _ = game.world.toss(game.world.home_of("Bob"), :ladder, Set.of(["Bob"]))
-  for person in Person.all { _ = game.take_output(person.text) }
+  var game = game_after(all_join, seed: 1)
+  game.divide("Ann", :milling, to_heads: ["Ann"])
+  game.divide("Bob", :ladder, to_heads: ["Bob"])
 
   game.play(:work(:cy, :ladder_to_orchard))
   reunion = "*** Tails Town 2 and Heads Town 2 match, and become one. Here now: Bob, Cy.\n"
@@ -251,14 +276,14 @@ test "a merge is announced as a reunion just to those who live in it" {
 }
 
 test "during a fair, other versions are told of a ring by its old name, and then of its merge" {
-  var game = Game { world: World(4), luck: random.new(1) }, tx = Tx.for_test()
-  for name in ["Ann", "Bob", "Cy", "Dee"] { expect game.join(edit tx, name) }
+  var game = game_after(all_join, seed: 1), tx = Tx.for_test()
+  expect game.join(edit tx, "Dee")
 
   // Cy ends up apart from the rest, and Bob's flood is one chime behind Ann's.
-  _ = game.world.toss(game.world.home_of("Cy"), :ladder, Set.of(["Cy"]))
-  _ = game.world.toss(game.world.home_of("Cy"), :milling, Set())
+  game.divide("Cy", :ladder, to_heads: ["Cy"])
+  game.divide("Cy", :milling, to_heads: [])
   game.set_up(:work(:cy, :open_sluice))
-  _ = game.world.toss(game.world.home_of("Ann"), :milling, Set.of(["Ann"]))
+  game.divide("Ann", :milling, to_heads: ["Ann"])
   game.set_up(:chime)
   game.set_up(:work(:bob, :open_sluice))
   expect game.type_in(:bob, :who) == "Heads Town: Ann\nTails Town: Bob, Dee\nHeads Town 2: Cy\n"
@@ -274,15 +299,14 @@ test "during a fair, other versions are told of a ring by its old name, and then
 }
 
 test "two pairs of villages that match at the same chime both merge, and nobody is moved" {
-  var game = Game { world: World(4), luck: random.new(1) }
-  for person in Person.all { game.set_up(:come_or_go(person)) }
+  var game = game_after(all_join, seed: 1)
 
   // The sluice is opened a chime later for Bob than for Ann, and then each village divides again.
-  _ = game.world.toss(game.world.home_of("Ann"), :milling, Set.of(["Ann"]))
+  game.divide("Ann", :milling, to_heads: ["Ann"])
   game.set_up(:chime)
   game.set_up(:work(:bob, :open_sluice))
-  _ = game.world.toss(game.world.home_of("Ann"), :ladder, Set.of(["Ann"]))
-  _ = game.world.toss(game.world.home_of("Bob"), :ladder, Set.of(["Bob"]))
+  game.divide("Ann", :ladder, to_heads: ["Ann"])
+  game.divide("Bob", :ladder, to_heads: ["Bob"])
   for _ in 0..9 { game.set_up(:chime) }
   expect game.world.versions.size == 4
 
@@ -297,7 +321,7 @@ test "two pairs of villages that match at the same chime both merge, and nobody 
 }
 
 test "a toss deals the players of its own version evenly, whoever lives elsewhere" (seed: Int) {
-  var game = Game { world: World(4), luck: random.new(seed) }, tx = Tx.for_test()
+  var game = game_after([], seed), tx = Tx.for_test()
   for i in 0..12 { expect game.join(edit tx, "Player {i}") }
   for half in [6, 3] {
     game.run(edit tx, "Player 0", :toss)
@@ -309,9 +333,7 @@ test "a toss deals the players of its own version evenly, whoever lives elsewher
 test "the mayor may toss unasked in the version of any player" {
   var divided = Set<Text>()
   for seed in 0..20 {
-    var game = Game { world: World(4), luck: random.new(seed) }
-    opening: List<Step> = [:come_or_go(:ann), :come_or_go(:bob), :toss(:ann)]
-    for step in opening + List.filled(47, Step.chime) { game.set_up(step) }
+    var game = game_after(part_ann_and_bob + List.filled(47, Step.chime), seed)
     game.play(:chime)
     divided.extend(
       game.outboxes.keys().filter(name => game.take_output(name).text.contains("tosses the coin"))
@@ -319,12 +341,6 @@ test "the mayor may toss unasked in the version of any player" {
   }
 
   expect divided == Set.of(["Ann", "Bob"])
-}
-
-// Drops what players are told, so that none is cut off for falling behind.
-fn Game.set_up(edit self, step: Step) {
-  @play(step)
-  for name in @outboxes.keys() { expect not @take_output(name).is_closed }
 }
 
 // Has Ann play alone until the village is whole, with one action a chime at most. She waits for all
@@ -360,9 +376,7 @@ test "a lone player wins any game, and the mayor gets in one toss at most" (
   dawdle: Dawdle,
   seed: Int,
 ) {
-  var game = Game { world: World(6), luck: random.new(seed) }
-  opening: List<Step> = [:come_or_go(:ann), :come_or_go(:bob), :toss(:ann)]
-  for step in opening + steps { game.set_up(step) }
+  var game = game_after(part_ann_and_bob + steps, seed, max_versions: 6)
   for person in Person.all {
     if game.world.players.has(person.text) != (person is :ann) { game.set_up(:come_or_go(person)) }
   }
@@ -372,8 +386,7 @@ test "a lone player wins any game, and the mayor gets in one toss at most" (
 }
 
 test "a lone player wins from the most versions, though the mayor tosses just as she begins" {
-  var game = Game { world: World(16), luck: random.new(each(0..3)) }
-  game.set_up(:come_or_go(:ann))
+  var game = game_after([:come_or_go(:ann)], seed: each(0..3), max_versions: 16)
   for _ in 0..500 {
     if game.world.versions.size == 15 { break }
     game.set_up(:toss(:ann))
@@ -390,14 +403,6 @@ fn Game.follow_advice(edit self, who: Person) {
   fair = @fairground.fair else return
   if not @world.players.has(who.text) { return }
   if solo.next_action(@world, who.text, fair) is some(action) { @play(:work(who, action)) }
-}
-
-fn Game.type_in(edit self, who: Person, order: Command) -> Text {
-  var tx = Tx.for_test()
-  @run(edit tx, who.text, :go(:square))
-  _ = @take_output(who.text)
-  @run(edit tx, who.text, order)
-  @take_output(who.text).text
 }
 
 // Has this player win the fair that's on, with one action after each chime. Returns what they
@@ -422,8 +427,7 @@ test "one player wins fair after fair, when the others leave as it opens, even i
   limit: VersionLimit,
   seed: Int,
 ) {
-  var game = Game { world: World(limit), luck: random.new(seed) }
-  game.set_up(:come_or_go(winner))
+  var game = game_after([:come_or_go(winner)], seed, limit)
   others = Person.all.filter(person => person != winner)
   for level in [1, 2, 3, 4, 5, 5] {
     for action in actions.first_items(20) { game.set_up(:work(winner, action)) }
@@ -441,16 +445,15 @@ test "one player wins fair after fair, when the others leave as it opens, even i
 }
 
 test "tosses that the limit stops are skipped for good" (seed: Int) {
-  var game = Game { world: World(2), luck: random.new(seed) }
-  game.set_up(:come_or_go(:ann))
+  var game = game_after([:come_or_go(:ann)], seed, max_versions: 2)
   for _ in 0..2 {
     _ = game.type_in(:ann, :fair)
     _ = game.win_fair(:ann)
   }
 
-  opening = game.type_in(:ann, :fair)
-  expect opening.contains("Fair 3 closes in 75 chimes.") and opening.count("(not yet)") == 3
-  expect opening.count("tosses the coin") == 1
+  announced = game.type_in(:ann, :fair)
+  expect announced.contains("Fair 3 closes in 75 chimes.") and announced.count("(not yet)") == 3
+  expect announced.count("tosses the coin") == 1
 
   heard = game.win_fair(:ann)
   expect heard.count("The village is whole again!") == 1
@@ -461,7 +464,7 @@ test "tosses that the limit stops are skipped for good" (seed: Int) {
 // rings the bell, or nobody acts.
 type FairStep = plain(Step) | ask(Person) | advice(Person) | hurry(Person) | pause
 
-// The ticket's rules, worked out from the world and the notice that opened the fair.
+// The rules of fairs, worked out from the world and the notice that opened the fair.
 type FairModel {
   level: Int = 1,
   requests: List<Fact> = [],
@@ -576,9 +579,9 @@ fn Game.check_step(edit self, edit model: FairModel, step: Step) {
 }
 
 test "players are told of fairs just what a plain model says" (steps: List<FairStep>, seed: Int) {
-  var game = Game { world: World(4), luck: random.new(seed) }, model = FairModel {}
-  opening: List<FairStep> = [:plain(:come_or_go(:bob)), :plain(:come_or_go(:ann)), :ask(:ann)]
-  for step in opening + steps + [:ask(:ann), :ask(:bob)] {
+  var game = game_after([], seed), model = FairModel {}
+  first_steps: List<FairStep> = [:plain(:come_or_go(:bob)), :plain(:come_or_go(:ann)), :ask(:ann)]
+  for step in first_steps + steps + [:ask(:ann), :ask(:bob)] {
     match step {
       :plain(it) => game.check_step(edit model, it)
       :ask(who) => game.check_asking(edit model, who)
@@ -609,8 +612,7 @@ test "a fair never loses a chime between the clock's without each player being t
   steps: List<Step>,
   seed: Int,
 ) {
-  var game = Game { world: World(6), luck: random.new(seed) }
-  for person in Person.all { game.set_up(:come_or_go(person)) }
+  var game = game_after(all_join, seed, max_versions: 6)
   for person in [Person.ann] + tossers { game.set_up(:toss(person)) }
 
   // Nobody can grant this, so the fair ends only when its time is up.
