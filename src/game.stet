@@ -1,6 +1,6 @@
 // The state that all connections share: it runs each command, and decides who is told what. A
 // change runs on a draft, so if it fails or panics, the game stays as it was.
-part game/promises
+part game/fairs, game/promises, game/tosses
 
 import random { Rng }
 import shared_state { SharedState, Table, Tx, Visitor }
@@ -31,6 +31,8 @@ pub fn new(max_versions: VersionLimit, seed: i128) -> SharedState<Game> {
   shared_state.new(Game { world: World(max_versions), luck: random.new(seed) }, Game.visit_tables)
 }
 
+// ## Coming and going
+
 // Returns false if the name is taken.
 pub fn Game.join(edit self, edit tx: Tx, name: Str) -> Bool {
   claim identical(@fairground, old @fairground)
@@ -56,6 +58,8 @@ pub fn Game.leave(edit self, edit tx: Tx, name: Str) {
   @outboxes.remove(name)
   @tell_everyone(edit tx, prose.leaves(@world, name, home))
 }
+
+// ## Commands
 
 pub fn Game.run(edit self, edit tx: Tx, name: Str, order: Command) {
   require @world.players.has(name)
@@ -96,13 +100,6 @@ pub fn Game.run(edit self, edit tx: Tx, name: Str, order: Command) {
   }
 }
 
-// Returns all who live in this player's version, including the player.
-fn Game.neighbors(self, name: Str) -> List<Text> { @world.residents(@world.home_of(name)) }
-
-fn Game.players_outside(self, title: Title) -> List<Text> {
-  @outboxes.keys().filter(name => @world.home_of(name) != title)
-}
-
 fn Game.act(edit self, edit tx: Tx, name: Str, action: Action) {
   (before, witnesses) = (@world.village_of(name), @neighbors(name))
   merger = @world.act(name, action) catch obstacle {
@@ -139,85 +136,7 @@ fn Game.wish(edit self, edit tx: Tx, name: Str, message: Str) {
   @tell_everyone(edit tx, prose.wish(@world, name, message))
 }
 
-fn Game.ask_for_toss(edit self, edit tx: Tx, name: Str) {
-  if @world.players[name].place != :square { return @tell(edit tx, name, prose.mayor_is_elsewhere) }
-  if @fairground.is_fair_on() { return @tell(edit tx, name, prose.mayor_is_busy) }
-  @toss(edit tx, @world.home_of(name)) catch _ {
-    @tell(edit tx, name, prose.tosses_are_paused(@world))
-  }
-}
-
-fn Game.toss(edit self, edit tx: Tx, title: Title) {
-  // mayor.toss claims this only of the version that it's given. Claiming it here too says that the
-  // game gives it the right one.
-  claim before World.toss(world, divided, question, _) {
-    divided == title and mayor.divides(question, world.versions[title])
-  }
-
-  @carry_out(edit tx, mayor.toss(edit @luck, @world, title))
-}
-
-fn Game.carry_out(edit self, edit tx: Tx, toss: Toss) {
-  claim identical(@world, toss.after) and @mayor.chimes_waited == 0
-
-  Toss { before, title, question, to_heads, division, after } = toss
-  @world = after
-  @mayor.start_waiting()
-
-  for name in @outboxes.keys() {
-    side = if to_heads.has(name) { division.heads } else { division.tails }
-    news = if before.home_of(name) == title {
-      prose.toss_news(before.versions[title], question, side)
-    } else {
-      prose.distant_toss(title, division)
-    }
-
-    @tell(edit tx, name, news)
-    if before.is_whole() { @tell(edit tx, name, prose.first_steps) }
-  }
-
-  @handle_mergers(edit tx, division.mergers)
-}
-
-fn Game.ask_for_fair(edit self, edit tx: Tx, name: Str) {
-  if @fairground.fair is some(fair) {
-    @tell(edit tx, name, prose.notice(fair, @world.village_of(name)))
-  } else if @world.players[name].place != :square {
-    @tell(edit tx, name, prose.mayor_is_elsewhere)
-  } else if not @world.is_whole() {
-    @tell(edit tx, name, prose.fair_needs_whole_village)
-  } else {
-    @open_fair(edit tx, name)
-  }
-}
-
-fn Game.open_fair(edit self, edit tx: Tx, name: Str) {
-  require @world.is_whole() and @world.players.has(name)
-  claim has_opened(old self, self) and @mayor.chimes_waited == 0
-  claim same_names(old @world.players, @world.players)
-  claim same_places(old @world.players, @world.players)
-
-  plan = opening.plan(edit @luck, @world, @fairground.level)
-  @fairground.open(plan.fair)
-  @tell_everyone(edit tx, prose.fair_opening(name, plan.fair))
-  @tell_everyone(edit tx, prose.notice(plan.fair, @world.village_of(name)))
-  for at, toss in plan.tosses {
-    invariant at == 0
-      or (identical(@world, plan.tosses[at - 1].after) and @mayor.chimes_waited == 0)
-
-    @carry_out(edit tx, toss)
-  }
-}
-
-// Tells everyone any news of the fair, and starts the mayor's wait again if the fair has ended.
-fn Game.handle_fair_news(edit self, edit tx: Tx, news: FairNews?) {
-  claim @mayor.chimes_waited
-    == if news is not none and @fairground.fair is none { 0 } else { old @mayor.chimes_waited }
-
-  known = news else return
-  @tell_everyone(edit tx, prose.fair_news(known))
-  if not @fairground.is_fair_on() { @mayor.start_waiting() }
-}
+// ## Chimes and merges
 
 pub fn Game.chime(edit self, edit tx: Tx) {
   spec was = old @world
@@ -281,6 +200,15 @@ fn Game.handle_mergers(edit self, edit tx: Tx, mergers: [Merger]) {
   if not @world.is_whole() { return }
   @tell_everyone(edit tx, prose.whole_again)
   if not @fairground.is_fair_on() { @tell_everyone(edit tx, prose.challenge) }
+}
+
+// ## Telling players
+
+// Returns all who live in this player's version, including the player.
+fn Game.neighbors(self, name: Str) -> List<Text> { @world.residents(@world.home_of(name)) }
+
+fn Game.players_outside(self, title: Title) -> List<Text> {
+  @outboxes.keys().filter(name => @world.home_of(name) != title)
 }
 
 pub fn Game.tell(edit self, edit tx: Tx, name: Str, text: Str) { @tell_all(edit tx, [name], text) }
