@@ -7,6 +7,20 @@ import server/scenarios {
 
 with scenarios
 
+const ann_rings = "Ann rings the bell.\n"
+const bob_rings = "Bob rings the bell.\n"
+const no_need_to_ring = "No need: nothing is on its way.\n"
+const wilting = "Dong! The chewed cabbages wilt. The vicar says a short word.\n"
+
+const reunion = """
+  *** Heads Town and Tails Town match, and become one. Here now: Ann, Bob.
+  *** The village is whole again! The mayor looks thoughtfully at the coin.
+  For a challenge, try: fair
+
+  """
+
+const four_players: [Str] = ["ann", "bob", "cy", "di"]
+
 // The clock is slow, so that it only chimes when a test waits for it.
 fn with_server(max_versions: Int = 4, seed: Str = "1", scenario: fn()) {
   limit = "{max_versions}"
@@ -41,12 +55,35 @@ fn join(players: [Str]) {
   for player in players { _ = receive(player) }
 }
 
-// With this seed, Ann lands in Tails Town with an open sluice, and Bob in Heads Town with a lit
-// oven.
+// With seed 1, Ann lands in Tails Town with an open sluice, and Bob in Heads Town with a lit oven.
 fn divide_ann_and_bob() {
   join(["ann", "bob"])
   expect send("ann", "toss").contains("You are in Tails Town, where the sluice is open.")
   expect receive("bob").contains("You are in Heads Town, where the oven is lit.")
+}
+
+// Expects the mayor to toss in this player's version at just this many chimes from now.
+fn expect_toss_in(count: Int, player: Str) {
+  for _ in 1..count { wait_chimes(1) }
+  expect not receive(player).contains("tosses the coin")
+  wait_chimes(1)
+  expect receive(player).contains("tosses the coin")
+}
+
+// Has each client send its lines at the same moment, in many orders. Returns their replies.
+fn send_at_once(moves: [(Str, Str)]) -> List<Text> {
+  simulate(only: [], () => tasks.map(moves, ((client, lines)) => send(client, lines)))
+}
+
+// Sends at once, and returns all that each player has heard by the time that everyone is done.
+fn race(moves: [(Str, Str)]) -> List<Text> {
+  replies = send_at_once(moves)
+  List.filled_by(moves.size, at => replies[at] + receive(moves[at].0))
+}
+
+// Returns the moves in which all these clients send the same lines.
+fn from_each(clients: [Str], lines: Str) -> List<(Str, Str)> {
+  clients.map(client => (client, lines))
 }
 
 test "players meet, talk and leave" {
@@ -145,9 +182,8 @@ test "a toss parts the players, who then see and hear only their own version" {
 
 test "of players who ask for a toss at once, only as many as the limit allows get one" {
   with_server(max_versions: 2, () => {
-    players = ["ann", "bob", "cy", "di"]
-    join(players)
-    replies = simulate(only: [], () => tasks.map(players, player => send(player, "toss")))
+    join(four_players)
+    replies = send_at_once(from_each(four_players, "toss"))
     expect replies.count(reply => reply.contains("until some villages merge")) == 3
   })
 }
@@ -202,12 +238,6 @@ test "players who make their villages match are brought together" {
   with_server(() => {
     divide_ann_and_bob()
     expect not send("ann", "go bakery\nlight oven").contains("***")
-    reunion = """
-      *** Heads Town and Tails Town match, and become one. Here now: Ann, Bob.
-      *** The village is whole again! The mayor looks thoughtfully at the coin.
-      For a challenge, try: fair
-
-      """
     expect send("bob", "go mill\nopen sluice").ends_with(reunion)
     expect receive("ann") == reunion
     expect send("ann", "go mill").contains("With you: Bob.")
@@ -247,11 +277,8 @@ test "a player who is left alone can match a village that nobody lives in" {
 test "players who finish the match at the same moment merge once" {
   with_server(() => {
     divide_ann_and_bob()
-    moves = [("ann", "go bakery\nlight oven"), ("bob", "go mill\nopen sluice")]
-    replies = simulate(only: [], () => tasks.map(moves, ((player, lines)) => send(player, lines)))
-    for at, (player, _) in moves {
-      expect (replies[at] + receive(player)).count("Here now: Ann, Bob.") == 1
-    }
+    heard = race([("ann", "go bakery\nlight oven"), ("bob", "go mill\nopen sluice")])
+    expect heard.all(it => it.count("Here now: Ann, Bob.") == 1)
   })
 }
 
@@ -273,14 +300,6 @@ test "the mayor tosses unasked, less often in a divided village, and pauses at t
     expect not receive("ann").contains("tosses the coin")
     expect send("ann", "who").lines().size == 3
   })
-}
-
-// Expects the mayor to toss in this player's version at just this many chimes from now.
-fn expect_toss_in(count: Int, player: Str) {
-  for _ in 1..count { wait_chimes(1) }
-  expect not receive(player).contains("tosses the coin")
-  wait_chimes(1)
-  expect receive(player).contains("tosses the coin")
 }
 
 test "the mayor's wait starts again when an action merges two villages" {
@@ -365,10 +384,8 @@ test "a fair opens with its notice and a toss, and the mayor is then busy, even 
 
 test "of players who ask for a fair at once, one opens it, and the rest are shown the notice" {
   with_server(() => {
-    players = ["ann", "bob", "cy", "di"]
-    join(players)
-    replies = simulate(only: [], () => tasks.map(players, player => send(player, "fair")))
-    heard = List.filled_by(players.size, at => replies[at] + receive(players[at]))
+    join(four_players)
+    heard = race(from_each(four_players, "fair"))
     expect heard.all(it => it.count("opens fair") == 1 and it.count("tosses the coin") == 1)
     expect heard.sum(it => it.count("Fair 1 closes in 45 chimes.")) == 4 + 3
   })
@@ -388,8 +405,6 @@ fn flood_at(chime: Int) {
   expect receive("ann").contains("Dong! The meadow floods.")
   expect not receive("bob").contains("tosses the coin")
 }
-
-const wilting = "Dong! The chewed cabbages wilt. The vicar says a short word.\n"
 
 test "a fair is won once the village is at rest, and the next one is harder" {
   with_server(seed: flood_seed, () => {
@@ -478,9 +493,6 @@ test "a fair's time runs while nobody plays, and the mayor only begins to wait w
     expect_toss_in(48, "ann")
   })
 }
-
-const ann_rings = "Ann rings the bell.\n"
-const no_need_to_ring = "No need: nothing is on its way.\n"
 
 test "ringing the bell needs the square, and then something pending" {
   with_server(() => {
@@ -614,16 +626,10 @@ test "a ring is heard just in its own version, and a merge that it brings restar
     for player in ["ann", "bob"] { _ = receive(player) }
 
     // Bob's flood is two chimes behind Ann's.
-    expect send("bob", "ring bell") == "Bob rings the bell.\n"
+    expect send("bob", "ring bell") == bob_rings
     expect receive("ann") == ""
-    reunion = """
-      *** Heads Town and Tails Town match, and become one. Here now: Ann, Bob.
-      *** The village is whole again! The mayor looks thoughtfully at the coin.
-      For a challenge, try: fair
-
-      """
     heard = send("bob", "ring bell")
-    expect heard.starts_with("Bob rings the bell.\nDong! The meadow floods.\n")
+    expect heard.starts_with("{bob_rings}Dong! The meadow floods.\n")
     expect heard.ends_with("in 3 chimes.\n{reunion}")
     expect receive("ann") == reunion
     expect_toss_in(6, "ann")
@@ -632,11 +638,9 @@ test "a ring is heard just in its own version, and a merge that it brings restar
 
 test "of players who ring at once, only as many as there are chimes to come are heard" {
   with_server(() => {
-    players = ["ann", "bob", "cy", "di"]
-    join(players)
+    join(four_players)
     _ = send("ann", "go bakery\nlight oven\ngo square")
-    replies = simulate(only: [], () => tasks.map(players, player => send(player, "ring bell")))
-    heard = List.filled_by(players.size, at => replies[at] + receive(players[at]))
+    heard = race(from_each(four_players, "ring bell"))
     expect heard.all(it => it.count("rings the bell.") == 3 and it.count("Dong!") == 1)
     expect heard.sum(it => it.count(no_need_to_ring)) == 1
   })
@@ -695,8 +699,6 @@ test "a fair counts a ring in any version, and none that's refused" {
   })
 }
 
-const bob_rings = "Bob rings the bell.\n"
-
 const ring_from_tails =
   "A bell rings down the well from Tails Town, and uses one of the fair's chimes.\n"
 
@@ -745,12 +747,9 @@ test "another version is told of a ring before its reminder or closing, and of n
 
 test "when players in two versions ring at once during a fair, each is told of every ring once" {
   with_server(seed: flood_seed, () => {
-    players = ["ann", "bob", "cy", "di"]
-    join(players)
+    join(four_players)
     _ = send("ann", "fair")
-    rings = "ring bell\n".repeat(3)
-    replies = simulate(only: [], () => tasks.map(players, player => send(player, rings)))
-    heard = List.filled_by(players.size, at => replies[at] + receive(players[at]))
+    heard = race(from_each(four_players, "ring bell\n".repeat(3)))
 
     // Heads Town is at rest after three rings, and Tails Town after four.
     expect heard.all(it => it.count("rings the bell.") + it.count("A bell rings") == 3 + 4)
@@ -839,7 +838,7 @@ test "any other command, or a word like quit, is still a name" {
 
 test "of clients that ask for a name at once, one gets it" {
   with_server(() => {
-    replies = simulate(only: [], () => tasks.map_index(3, i => { send("client-{i}", "ann") }))
+    replies = send_at_once(from_each(["client-0", "client-1", "client-2"], "ann"))
     expect replies.count(reply => reply.contains("Welcome, Ann.")) == 1
     expect replies.count(reply => reply.contains("That name is taken.")) == 2
   })
