@@ -30,7 +30,7 @@
 - The mayor tosses unasked after a wait of 6 of the clock's chimes if the village is whole, and 48 if it's divided, in the version of a random player. The wait starts again at each toss and each merge, while tosses are paused, nobody is playing or a fair is on, and when a fair ends.
 
 ### The bell
-- `ring bell` needs the square, and then something pending. Only that player is told of a refusal.
+- `ring bell` needs the square, and then something pending. A refused ring changes nothing, and only that player is told.
 - Whenever the bell can be rung, a player's surroundings list `ring bell` last under `You could:`.
 - A ring is told before the news that it brings, which is that of any chime. During a fair, the line for those who were in another version names the ringer's version as it was called before the ring. With no fair on, they hear only of a merge.
 
@@ -50,7 +50,7 @@
 - A name is 1 to 16 ASCII letters, in any case, and is free again when its player leaves. A client that is silent for a minute before giving one is dropped, but a player may stay silent for good.
 - `quit` is never a name. At the name prompt, in any case and even after a refused name, it gets `Goodbye.` and ends the connection, and no player is told.
 - Twelve direction controls (U+061C, U+200E, U+200F, U+202A to U+202E, and U+2066 to U+2069) are left out of any line, a name too, and the rest is read as usual.
-- A line with nothing but white space and direction controls is blank. A player's blank line is ignored, and isn't a command. At the name prompt it's a bad name.
+- A line with nothing but ASCII white space and direction controls is blank. A player's blank line is ignored, and isn't a command. At the name prompt it's a bad name.
 - Any other line is refused if it has a control character, or isn't UTF-8 as it was sent. One over 512 bytes, counting its direction controls, ends the connection.
 - After a burst of 20, a player's commands are slowed to 5 a second, and joining counts as one. A new connection takes over the allowance of the last one that ended, so reconnecting gains nothing.
 - Each connection takes one of the 256 seats, even before it has a name.

@@ -1,8 +1,8 @@
 // How players are parted by a toss, and brought together by a merge.
-import server/scenarios
+import server/scenarios { wait }
 import ../main {
   divide_ann_and_bob, four_players, from_each, join, race, receive, reunion, send, send_at_once,
-  wait_chimes, with_server,
+  wait_chimes, with_options, with_server,
 }
 
 with scenarios
@@ -127,5 +127,58 @@ test "players who finish the match at the same moment merge once" {
     divide_ann_and_bob()
     heard = race([("ann", "go bakery\nlight oven"), ("bob", "go mill\nopen sluice")])
     expect heard.all(it => it.count("Here now: Ann, Bob.") == 1)
+  })
+}
+
+// Returns the player's screen, where each line that they type follows a mark.
+fn screen(player: Str, lines: [Str]) -> Text {
+  lines.map(line => "> {line}\n{send(player, line)}").join("")
+}
+
+test "README.md's first game runs as shown, even for players who take their time" {
+  with_options(["--seed", "1", "--chime", "1h"], () => {
+    join(["Ann", "Bob"])
+    wish = "wish Open your sluice, and I'll light my oven!"
+    expect screen("Ann", ["toss", "diff", wish, "go bakery", "light oven"]) == """
+      > toss
+      "Will the fair have a baking contest, or a duck race?" asks the mayor, and tosses the coin. The village divides.
+      Tails! You are in Tails Town, where the sluice is open.
+        Water races down the ditch: the meadow will flood in 3 chimes.
+      To become one again, make the villages match. Try: differences, or wish MESSAGE
+      > diff
+      4 differences from Heads Town (Bob):
+        Here the sluice is open. There the sluice is shut.
+        Here the oven is cold. There the oven is lit.
+        The meadow will flood: here in 3 chimes, there not pending.
+        The bees will swarm to the square: here not pending, there in 3 chimes.
+      > wish Open your sluice, and I'll light my oven!
+      Ann calls through the well from Tails Town: Open your sluice, and I'll light my oven!
+      > go bakery
+      [Tails Town] You are at the bakery, whose chimney points straight at the orchard.
+        The oven is cold.
+        The windowsill is bare.
+        The cat is on the doorstep.
+        The pigeons are on the roof.
+        You could: light oven
+      > light oven
+      Ann lights the oven.
+        Smoke drifts over the hive: the bees will swarm to the square in 3 chimes.
+        Differences left: 2 from Heads Town.
+
+      """
+    wait(9m)
+    expect receive("Bob").contains("You are in Heads Town")
+    expect screen("Bob", ["go mill", "open sluice"]) == """
+      > go mill
+      [Heads Town] You are at the mill, between the millpond and the meadow's ditch.
+        The sluice is shut.
+        The ducks are on the millpond.
+        The ladder is at the mill.
+        You could: open sluice, carry ladder to orchard, carry ladder to bakery
+      > open sluice
+      Bob winds the sluice open.
+        Water races down the ditch: the meadow will flood in 3 chimes.
+      {reunion}
+      """
   })
 }
